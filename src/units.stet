@@ -1,0 +1,34 @@
+// Times and sound levels. Both are whole numbers inside the program, so nothing depends on how
+// floats round.
+import time
+
+// These are the ends of the years 0 to 9999, which are all that RFC 3339 can write.
+pub const first_second = -62_167_219_200
+pub const last_second = 253_402_300_799
+
+// Seconds since the start of 1970, in UTC.
+pub type Second = Int where first_second <= it <= last_second
+
+// A sound level in tenths of a decibel. The range is far wider than any sound in air.
+pub type Level = Int where -9999 <= it <= 9999
+
+// How far a reconstructed level may be from the reading, in tenths of a decibel.
+pub type Tolerance = Int where 0 <= it <= 9999
+
+pub type Decibels = Decimal(1)
+
+pub fn parse_time(text: Str) -> Second? { to_second(try time.parse(text)) }
+
+// Returns none for a moment that isn't on a whole second.
+pub fn to_second(moment: Moment) -> Second? {
+  if moment.micros() % 1_000_000 != 0 { return none }
+  Second.of(moment.seconds())
+}
+
+pub fn time_text(second: Second) -> Text { "{time.Timestamp.of(Moment.from_seconds(second))}" }
+
+pub fn parse_level(text: Str) -> Level? { Level.of((try Decibels.read(text)).units) }
+
+pub fn parse_tolerance(text: Str) -> Tolerance? { Tolerance.of((try Decibels.read(text)).units) }
+
+pub fn decibels_text(tenths: Int) -> Text { Decibels.units(tenths).text() }
