@@ -15,6 +15,9 @@ pub type Level = Int where -9999 <= it <= 9999
 // How far a reconstructed level may be from the reading, in tenths of a decibel.
 pub type Tolerance = Int where 0 <= it <= 9999
 
+// A level plus or minus a tolerance.
+pub type Bound = Int where -19_998 <= it <= 19_998
+
 pub type Decibels = Decimal(1)
 
 pub fn parse_time(text: Str) -> Second? { to_second(try time.parse(text)) }
