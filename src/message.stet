@@ -1,0 +1,86 @@
+// What a monitor sends, and how that's written as a line of text:
+//
+//     TIME,LEVEL,REASON,LINK,TOLERANCE,HEARTBEAT,CHECKSUM
+//
+// Each message carries its own tolerance and heartbeat, so that losing one can't change what
+// another one means.
+import crc
+import ./line { Point }
+import ./units { Second, Tolerance }
+
+// The most seconds between messages from a monitor that's measuring.
+pub type Heartbeat = Int where 1 <= it <= units.last_second - units.first_second
+
+// Why a point was sent. This is for people, and the decoder doesn't depend on it.
+pub type Reason =
+  | start      // It's the first reading, or the first after some seconds without one.
+  | turn       // The line couldn't reach the next reading without straying.
+  | loud       // It's above the event threshold.
+  | heartbeat  // A sign of life was due.
+  | control    // The next reading has another tolerance.
+  | end        // It's the last reading, or the last before some seconds without one.
+
+// How a point relates to the one that was sent before it. That one is named by its time, since a
+// counter would start again when the monitor restarts, and could join points from different runs.
+pub type Link =
+  | first         // Nothing was sent before it since the encoder started.
+  | line(Second)  // Every second in between was measured, and is near the straight line.
+  | gap(Second)   // Nothing in between was measured.
+
+pub fn Link.previous(self) -> Second? {
+  match self {
+    :first => none
+    :line(time) | :gap(time) => time
+  }
+}
+
+pub data Message {
+  point: Point,
+  reason: Reason,
+  link: Link,
+  tolerance: Tolerance,
+  heartbeat: Heartbeat,
+} where (if link.previous() is some(time) { time < point.time } else { true })
+
+pub fn Message.to_line(self) -> Text {
+  link = match @link {
+    :first => "first"
+    :line(time) => "line:{@point.time - time}"
+    :gap(time) => "gap:{@point.time - time}"
+  }
+
+  point = "{units.time_text(@point.time)},{units.decibels_text(@point.level)}"
+  body = "{point},{@reason.name},{link},{units.decibels_text(@tolerance)},{@heartbeat}"
+  "{body},{checksum(body)}"
+}
+
+// Returns none for a line that's damaged, or that isn't a message.
+pub fn parse(bytes: [u8]) -> Message? {
+  (body, some(sum)) = (try bytes.utf8()).cut_last(',') else return none
+  if sum != checksum(body) { return none }
+  [time, level, reason, link, tolerance, heartbeat] = body.split(',').list() else return none
+  point = Point { time: try units.parse_time(time), level: try units.parse_level(level) }
+  Message {
+    point,
+    reason: try Reason.from_name(reason),
+    link: try parse_link(link, point.time),
+    tolerance: try units.parse_tolerance(tolerance),
+    heartbeat: try Heartbeat.of(try heartbeat.parse_digits(10)),
+  }
+}
+
+fn parse_link(text: Str, time: Second) -> Link? {
+  claim if result is some(link) and link.previous() is some(earlier) { earlier < time }
+
+  if text == "first" { return :first }
+  (kind, some(digits)) = text.cut(':') else return none
+  seconds_back = try digits.parse_digits(10)
+  if not 1 <= seconds_back <= time - units.first_second { return none }
+  match kind {
+    "line" => :line(time - Int(seconds_back))
+    "gap" => :gap(time - Int(seconds_back))
+    else => none
+  }
+}
+
+fn checksum(body: Str) -> Text { Int(crc.crc32(0, body)).hex(8) }
