@@ -1,0 +1,46 @@
+// Made-up readings for the tests.
+import ./encoder { Encoder, Reading, Settings }
+import ./line { Point }
+import ./message { Message }
+import ./units { Level, Tolerance }
+
+// The levels are close to each other and to the threshold, so that ties are common.
+pub const threshold = 12
+pub type SmallLevel = Int where -3 <= it <= 14
+pub type SmallTolerance = Int where 0 <= it <= 6
+pub type SmallHeartbeat = Int where 1 <= it <= 30
+pub type Seconds = Int where 1 <= it <= 12
+
+pub type Event =
+  | level(SmallLevel)
+  | drift(from: SmallLevel, to: SmallLevel, seconds: Seconds)
+  | skip(Seconds)
+  | tolerance(SmallTolerance)
+
+pub fn readings_of(events: [Event]) -> List<Reading> {
+  var readings = List<Reading>(), time = 0, tolerance: Tolerance = 2
+  for event in events {
+    var levels = List<Level>()
+    match event {
+      :level(level) => levels.push(level)
+      :drift(from, to, seconds) => for at in 0..=seconds {
+        levels.push(from + (to - from) * at / seconds)
+      }
+      :skip(seconds) => time += seconds
+      :tolerance(next) => tolerance = next
+    }
+
+    for level in levels {
+      readings.push(Reading { point: Point { time, level }, tolerance })
+      time += 1
+    }
+  }
+
+  readings
+}
+
+pub fn encode_all(readings: [Reading], settings: Settings) -> List<Message> {
+  var encoder = Encoder(settings), messages = List<Message>()
+  for reading in readings { messages.append(encoder.add(reading)) }
+  messages + encoder.finish()
+}
