@@ -2,14 +2,17 @@
 import cli
 import io
 import system
+import ./decoder
 import ./encoder { Settings }
 import ./message { Heartbeat, Message }
 import ./monitor { Monitor }
+import ./report
 import ./units { Decibels }
 
 // Sends sound levels as occasional turning points, and rebuilds them within a promised error.
 type Command =
   | encode(file: cli.File?, Encode)  // turn lines of TIME,LEVEL into messages
+  | decode(file: cli.File?, Decode)  // turn messages into a series and its unobserved periods
 
 data Encode {
   tolerance: ToleranceOption = 1.0,  // the most that a reconstructed level may be off by
@@ -17,8 +20,15 @@ data Encode {
   heartbeat: HeartbeatOption = 5m,   // the longest wait between messages
 }
 
+data Decode {
+  only: Table?,  // print just one of the two tables
+}
+
+type Table = series | unobserved
+
 Command is cli.Cli
 Encode is cli.Cli { tolerance as "--tolerance DB", threshold as "--threshold DB" }
+Decode is cli.Cli { only as "--only" }
 
 type ToleranceOption = Decibels where 0 <= it <= 999.9, "has to be from 0 to 999.9"
 type LevelOption = Decibels where -999.9 <= it <= 999.9, "has to be from -999.9 to 999.9"
@@ -67,9 +77,30 @@ fn encode(file: cli.File?, options: Encode) -> u8 {
   exit_code
 }
 
+fn decode(file: cli.File?, options: Decode) -> u8 {
+  var messages = List<Message>()
+  exit_code = read_lines(file, line => {
+    messages.push(message.parse(line) else return "the message is damaged, and counts as lost")
+    none
+  })
+
+  if exit_code == exit_cannot_run { return exit_code }
+
+  spans = decoder.decode(messages) catch conflict {
+    time = units.time_text(conflict.time)
+    return complain(exit_cannot_run, "the messages conflict at {time}. Are they from one monitor?")
+  }
+
+  if options.only != :unobserved { report.write_series(spans, row => Console.print(row)) }
+  if options.only is none { Console.print("") }
+  if options.only != :series { report.write_unobserved(spans, row => Console.print(row)) }
+  exit_code
+}
+
 fn main() -> u8 {
   command = cli.read<Command>("noise") catch e { return cli.report(e) }
   match command {
     :encode(file, options) => encode(file, options)
+    :decode(file, options) => decode(file, options)
   }
 }

@@ -1,5 +1,5 @@
 // These tests run the real main on a simulated machine.
-import server/scenarios { CommandResult, run_command, start_command }
+import server/scenarios { CommandResult, run_command, write_file }
 
 fn with_tool(scene: fn()) { scenarios.run(main, autostart: false, scene) }
 
@@ -75,7 +75,61 @@ test "a wrong option or a missing file exits with 2" with scenarios {
       expect refused.stderr.contains(option.cut(' ').0)
     }
 
-    expect run_command("encode x")
+    expect run_command(each("encode x", "decode x"))
       == CommandResult { exit_code: 2, stderr: "noise: \"x\": no such file or folder\n" }
+  })
+}
+
+const series_heading = "time,level,low,high\n"
+const unobserved_heading = "first,last,seconds,cause\n"
+
+fn truck_messages() -> Text { run_command("encode", input: passing_truck).stdout }
+
+test "decode prints the series with its bounds, and then the unobserved periods" with scenarios {
+  series = series_heading + rows([
+    "00:00Z,60.0,60.0,60.0",
+    "00:01Z,60.1,59.1,61.1",
+    "00:02Z,60.2,59.2,61.2",
+    "00:03Z,60.3,60.3,60.3",
+    "00:04Z,88.1,88.1,88.1",
+    "00:05Z,74.6,73.6,75.6",
+    "00:06Z,61.0,61.0,61.0",
+  ])
+  with_tool(() => {
+    write_file("sent", truck_messages())
+    expect run_command("decode sent") == CommandResult { stdout: "{series}\n{unobserved_heading}" }
+    expect run_command("decode sent --only series") == CommandResult { stdout: series }
+    expect run_command("decode sent --only unobserved")
+      == CommandResult { stdout: unobserved_heading }
+    expect run_command("decode", input: "")
+      == CommandResult { stdout: "{series_heading}\n{unobserved_heading}" }
+  })
+}
+
+test "a damaged message is reported, and counts as lost" with scenarios {
+  series = rows([
+    "00:00Z,60.0,60.0,60.0",
+    "00:01Z,,,",
+    "00:04Z,88.1,88.1,88.1",
+    "00:05Z,74.6,73.6,75.6",
+    "00:06Z,61.0,61.0,61.0",
+  ])
+  unobserved = rows(["00:01Z,2027-01-07T22:00:03Z,3,lost"])
+  with_tool(() => {
+    expect run_command("decode", input: truck_messages().replace("60.3", "69.3")) == CommandResult {
+      exit_code: 1,
+      stdout: "{series_heading}{series}\n{unobserved_heading}{unobserved}",
+      stderr: "noise: line 2: the message is damaged, and counts as lost\n",
+    }
+  })
+}
+
+test "two monitors' messages aren't decoded as one" with scenarios {
+  with_tool(() => {
+    other = run_command("encode", input: rows(["00:01Z,40.0"])).stdout
+    expect run_command("decode", input: truck_messages() + other) == CommandResult {
+      exit_code: 2,
+      stderr: "noise: the messages conflict at 2027-01-07T22:00:01Z. Are they from one monitor?\n",
+    }
   })
 }
