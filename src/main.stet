@@ -11,7 +11,7 @@ import ./units { Decibels }
 
 // Sends sound levels as occasional turning points, and rebuilds them within a promised error.
 type Command =
-  | encode(file: cli.File?, Encode)  // turn lines of TIME,LEVEL into messages
+  | encode(file: cli.File?, Encode)  // turn lines of TIME,LEVEL and TIME,tolerance,DB into messages
   | decode(file: cli.File?, Decode)  // turn messages into a series and its unobserved periods
 
 data Encode {

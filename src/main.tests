@@ -46,18 +46,66 @@ test "encode follows its options" with scenarios {
   })
 }
 
-test "a bad reading is reported, and no line is drawn over it" with scenarios {
+test "a bad line is reported, and no line is drawn over its second" with scenarios {
   (bad, problem) = each(
     ("00:01Z,60.04", "expected a level in whole tenths of a decibel, from -999.9 to 999.9"),
     ("00:01.5Z,60", "expected a time in whole seconds, such as 2027-01-07T22:00:00Z"),
     ("00:00Z,60", "the reading isn't later than the one at 2027-01-07T22:00:00Z"),
-    ("00:01Z", "expected TIME,LEVEL"),
+    ("00:01Z", "expected TIME,LEVEL or TIME,tolerance,DB"),
+    ("00:01Z,tolerance,-1", "expected a tolerance in whole tenths of a decibel, from 0 to 999.9"),
+    ("00:01Z,tolerance,1.1", "a control can't loosen the tolerance past 1.0"),
   )
   with_tool(() => {
     encoded = run_command("encode", input: rows(["00:00Z,60", bad, "00:02Z,60"]))
     expect encoded.exit_code == 1 and encoded.stderr == "noise: line 2: {problem}\n"
     expect bodies(encoded.stdout)
       == rows(["00:00Z,60.0,start,first,1.0,300", "00:02Z,60.0,start,gap:2,1.0,300"])
+  })
+}
+
+// A ripple of 0.4 dB, for the seconds from `first` to `last`.
+fn ripple(first: Int, last: Int) -> Text {
+  var text = ""
+  for second in first..=last {
+    text += "2027-01-07T22:00:{second.zero_pad(2)}Z,50.{second % 2 * 4}\n"
+  }
+
+  text
+}
+
+test "controls tighten the tolerance from their time on, and then restore it" with scenarios {
+  tighten = rows(["00:04Z,tolerance,0.2"])
+  restore = rows(["00:07Z,tolerance,1.0"])
+  input = each(
+    restore + tighten + ripple(0, 10),
+    ripple(0, 3) + tighten + ripple(4, 6) + restore + ripple(7, 10),
+  )
+  with_tool(() => {
+    encoded = run_command("encode", input: input)
+    expect encoded.exit_code == 0 and encoded.stderr == ""
+    expect bodies(encoded.stdout) == rows([
+      "00:00Z,50.0,start,first,1.0,300",
+      "00:03Z,50.4,control,line:3,1.0,300",
+      "00:04Z,50.0,turn,line:1,0.2,300",
+      "00:05Z,50.4,turn,line:1,0.2,300",
+      "00:06Z,50.0,control,line:1,0.2,300",
+      "00:10Z,50.0,end,line:4,1.0,300",
+    ])
+  })
+}
+
+test "a late control is reported, and holds from the next reading" with scenarios {
+  with_tool(() => {
+    input = ripple(0, 3) + rows(["00:03Z,tolerance,0.5"]) + ripple(4, 6)
+    encoded = run_command("encode", input: input)
+    expect encoded.exit_code == 1
+    expect encoded.stderr
+      == "noise: line 5: the control came too late for readings up to 2027-01-07T22:00:03Z\n"
+    expect bodies(encoded.stdout) == rows([
+      "00:00Z,50.0,start,first,1.0,300",
+      "00:03Z,50.4,control,line:3,1.0,300",
+      "00:06Z,50.0,end,line:3,0.5,300",
+    ])
   })
 }
 
