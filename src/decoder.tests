@@ -8,39 +8,53 @@ fn message_at(time: Second, link: Link) -> Message {
   Message { point: point(time), reason: :turn, link, tolerance: 10, heartbeat: 60 }
 }
 
-fn between(later_link: Link) -> Span {
-  spans = decode([message_at(10, :first), message_at(20, later_link)])
-  expect spans.size == 3 and spans[0] == :exact(point(10)) and spans[2] == :exact(point(20))
-  spans[1]
+fn span(first: Second, last: Second, known: Knowledge) -> Span {
+  Span { period: Period { first, last }, known }
+}
+
+const middle = Period { first: 11, last: 19 }
+
+fn known_for(later_link: Link) -> Knowledge {
+  spans = decode([message_at(10, :first), message_at(20, later_link)], middle)
+  expect spans.size == 1 and spans[0].period == middle
+  spans[0].known
 }
 
 test "a line is drawn only to the message that the later one names" {
-  expect between(:line(10)) == :line(point(10), point(20), 10)
-  expect between(each(Link.line(11), Link.gap(19))) == :unobserved(11, 19, :lost)
-  expect between(:gap(10)) == :unobserved(11, 19, :unmeasured)
-  expect between(:first) == :unobserved(11, 19, :restart)
+  expect known_for(:line(10)) == :line(point(10), point(20), 10)
+  expect known_for(each(Link.line(11), Link.gap(19))) == :unobserved(:lost)
+  expect known_for(:gap(10)) == :unobserved(:unmeasured)
+  expect known_for(:first) == :unobserved(:restart)
 }
 
 test "a lost first message is noticed" {
-  expect decode([message_at(20, :line(10))]) == [:unobserved(10, 19, :lost), :exact(point(20))]
+  messages = [message_at(20, :line(10))]
+  expect period_of(messages, none, none) == Period { first: 10, last: 20 }
+  expect decode(messages, Period { first: 5, last: 25 }) == [
+    span(5, 9, :unobserved(:unheard)),
+    span(10, 19, :unobserved(:lost)),
+    span(20, 20, :exact(500)),
+    span(21, 25, :unobserved(:pending)),
+  ]
 }
 
 test "messages that can't be from one monitor are refused" {
   other = each(message_at(10, :line(9)), message_at(11, :line(9)), message_at(20, :gap(9)))
-  expect decode([message_at(10, :first), other]) fails Conflict { time: 10 }
+  expect decode([message_at(10, :first), other], middle) fails Conflict { time: 10 }
 }
 
-// Lists the estimate for each second, and checks that the spans follow one another.
-fn estimates(spans: [Span]) -> Map<Int, Estimate> {
-  var found = Map<Int, Estimate>()
-  for at, span in spans {
-    expect span.first() <= span.last()
-    if at > 0 { expect span.first() == spans[at - 1].last() + 1 }
-    for time in span.first()..=span.last() {
-      if span.estimate(time) is some(estimate) { found[time] = estimate }
-    }
+const all_time = Period { first: units.first_second, last: units.last_second }
+
+// Lists the estimate for each second, and checks that the spans cover the period just once.
+fn estimates(messages: List<Message>, whole: Period = all_time) -> Map<Int, Estimate> {
+  var found = Map<Int, Estimate>(), next = Int(whole.first)
+  for part in decode(messages, whole) {
+    expect part.period.first == next
+    next = part.period.last + 1
+    for time in part.period.first..next { found[time] = part.estimate(time) else break }
   }
 
+  expect next == whole.last + 1
   found
 }
 
@@ -60,7 +74,7 @@ test "with no losses, just the measured seconds come back, each within its toler
 ) {
   readings = readings_of(events)
   messages = encode_all(readings, Settings { threshold: streets.threshold, heartbeat })
-  found = estimates(decode(messages))
+  found = estimates(messages)
   expect found.keys() == readings.map(reading => Int(reading.point.time))
   for reading in readings { expect_true_to(reading, found[reading.point.time]) }
 }
@@ -73,7 +87,7 @@ test "a lost message takes away its two lines, and nothing else changes" (
   fates: [Fate; 11],
 ) {
   messages = encode_all(readings_of(events), Settings { threshold: streets.threshold, heartbeat })
-  var expected = estimates(decode(messages)), received = List<Message>()
+  var expected = estimates(messages), received = List<Message>()
   for at, sent in messages {
     match fates[at % fates.size] {
       :arrives => received.push(sent)
@@ -87,5 +101,14 @@ test "a lost message takes away its two lines, and nothing else changes" (
     }
   }
 
-  expect estimates(decode(received)) == expected
+  expect estimates(received) == expected
+}
+
+test "a shorter period shows the same levels" (events: List<Event>, from: u8, length: u8) {
+  settings = Settings { threshold: streets.threshold, heartbeat: 30 }
+  messages = encode_all(readings_of(events), settings)
+  whole = Period { first: from, last: Int(from) + length }
+  var expected = estimates(messages)
+  expected.retain((time, _) => whole.first <= time <= whole.last)
+  expect estimates(messages, whole) == expected
 }

@@ -21,7 +21,9 @@ data Encode {
 }
 
 data Decode {
-  only: Table?,  // print just one of the two tables
+  from: TimeOption?,   // the first second to report on (by default, that of the first message)
+  until: TimeOption?,  // the last second to report on (by default, that of the last message)
+  only: Table?,        // print just one of the two tables
 }
 
 type Table = series | unobserved
@@ -32,6 +34,8 @@ Decode is cli.Cli { only as "--only" }
 
 type ToleranceOption = Decibels where 0 <= it <= 999.9, "has to be from 0 to 999.9"
 type LevelOption = Decibels where -999.9 <= it <= 999.9, "has to be from -999.9 to 999.9"
+
+type TimeOption = Moment where units.to_second(it) is not none, "has to be in whole seconds"
 
 type HeartbeatOption = Duration
   where it.micros() % 1_000_000 == 0 and Heartbeat.of(it.seconds()) is not none,
@@ -86,7 +90,15 @@ fn decode(file: cli.File?, options: Decode) -> u8 {
 
   if exit_code == exit_cannot_run { return exit_code }
 
-  spans = decoder.decode(messages) catch conflict {
+  // Empty tables would look as if nothing had been missed.
+  from = options.from?.seconds()
+  until = options.until?.seconds()
+  period = decoder.period_of(messages, from, until) else return complain(
+    exit_cannot_run,
+    "there's no period to report on. Give --from, and an --until that isn't before it",
+  )
+
+  spans = decoder.decode(messages, period) catch conflict {
     time = units.time_text(conflict.time)
     return complain(exit_cannot_run, "the messages conflict at {time}. Are they from one monitor?")
   }

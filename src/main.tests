@@ -149,8 +149,6 @@ test "decode prints the series with its bounds, and then the unobserved periods"
     expect run_command("decode sent --only series") == CommandResult { stdout: series }
     expect run_command("decode sent --only unobserved")
       == CommandResult { stdout: unobserved_heading }
-    expect run_command("decode", input: "")
-      == CommandResult { stdout: "{series_heading}\n{unobserved_heading}" }
   })
 }
 
@@ -169,6 +167,40 @@ test "a damaged message is reported, and counts as lost" with scenarios {
       stdout: "{series_heading}{series}\n{unobserved_heading}{unobserved}",
       stderr: "noise: line 2: the message is damaged, and counts as lost\n",
     }
+  })
+}
+
+fn unobserved_rows(messages: Str, options: Str) -> Text {
+  decoded = run_command("decode --only unobserved {options}", input: messages)
+  expect decoded.exit_code == 0 and decoded.stderr == ""
+  decoded.stdout.strip_prefix(unobserved_heading) else panic("the heading comes first")
+}
+
+test "steady noise is told apart from a silent transmitter" with scenarios {
+  with_tool(() => {
+    steady = run_command("encode --heartbeat 10s", input: ripple(0, 30)).stdout
+    died = steady.lines()[..2].join("\n")
+    expect unobserved_rows(steady, "--until 2027-01-07T22:00:30Z") == ""
+    expect unobserved_rows(died, "--until 2027-01-07T22:00:19Z")
+      == rows(["00:11Z,2027-01-07T22:00:19Z,9,pending"])
+    expect unobserved_rows(died, "--until 2027-01-07T22:00:20Z")
+      == rows(["00:11Z,2027-01-07T22:00:20Z,10,silent"])
+    expect unobserved_rows("", "--from 2027-01-07T22:00:00Z --until 2027-01-07T22:00:20Z")
+      == rows(["00:00Z,2027-01-07T22:00:20Z,21,silent"])
+  })
+}
+
+test "a report with no seconds in it is refused" with scenarios {
+  refused = CommandResult {
+    exit_code: 2,
+    stderr: "noise: there's no period to report on. Give --from, and an --until that isn't before it\n",
+  }
+
+  with_tool(() => {
+    expect run_command("decode", input: "") == refused
+    expect run_command("decode --from 2027-01-07T22:00:07Z", input: truck_messages()) == refused
+    expect run_command("decode --until 2027-01-07T22:00:07.5Z", input: truck_messages()).exit_code
+      == 2
   })
 }
 

@@ -1,5 +1,5 @@
 // The decoder's two tables, as CSV.
-import ./decoder { Estimate, Span }
+import ./decoder { Estimate, Period, Span }
 import ./units { Second, decibels_text, time_text }
 
 // One row for each observed second. An unobserved period gets one row with no levels, so that a
@@ -7,8 +7,8 @@ import ./units { Second, decibels_text, time_text }
 pub fn write_series(spans: [Span], write: fn(Str)) {
   write("time,level,low,high")
   for span in spans {
-    last = if span is :unobserved(_, _, _) { span.first() } else { span.last() }
-    for time in span.first()..=last { write(series_row(time, span.estimate(time))) }
+    last = if span.known is :unobserved(_) { span.period.first } else { span.period.last }
+    for time in span.period.first..=last { write(series_row(time, span.estimate(time))) }
   }
 }
 
@@ -21,7 +21,8 @@ fn series_row(time: Second, estimate: Estimate?) -> Text {
 pub fn write_unobserved(spans: [Span], write: fn(Str)) {
   write("first,last,seconds,cause")
   for span in spans {
-    if span is :unobserved(first, last, cause) {
+    if span.known is :unobserved(cause) {
+      Period { first, last } = span.period
       write("{time_text(first)},{time_text(last)},{last - first + 1},{cause.name}")
     }
   }
