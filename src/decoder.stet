@@ -40,10 +40,106 @@ pub fn period_of(messages: [Message], from: Second?, until: Second?) -> Period? 
 
 // Returns spans that follow one another, and cover the whole period. The messages may be in any
 // order, and may be repeated.
-pub fn decode(take messages: List<Message>, whole: Period) -> List<Span> {
-  messages.sort_by_int(each => each.point.time)
-  messages.dedup()
-  earliest = messages.first() else return [Span { period: whole, known: :unobserved(:silent) }]
+pub fn decode(messages: [Message], whole: Period) -> List<Span> {
+  claim if succeeds { covers(result, whole.first, whole.last) }
+  claim if succeeds {
+    every span in result { agrees(span, messages) }
+  }
+
+  claim if fails {
+    any a in messages, b in messages { conflict(a, b) }
+  }
+
+  ordered = in_order(messages)
+  spans_of(ordered, whole)
+}
+
+// Whether each span starts just after the one before it, and together they fill `first..=last`.
+pub spec fn covers(spans: [Span], first: Int, last: Int) -> Bool {
+  if spans.is_empty() { return last < first }
+  spans[0].period.first == first
+    and spans[spans.size - 1].period.last == last
+    and every i in 1..spans.size { spans[i].period.first == spans[i - 1].period.last + 1 }
+}
+
+// Whether a span says all that the messages do about its seconds, and no more.
+pub spec fn agrees(span: Span, messages: [Message]) -> Bool {
+  first = span.period.first
+  last = span.period.last
+  match span.known {
+    :exact(level) => first == last
+      and any each in messages { each.point.time == first and each.point.level == level }
+    :line(start, end, tolerance) => any a in messages, b in messages {
+      a.point == start and b.point == end and is_joined(a, b) and b.tolerance == tolerance
+    }
+    :unobserved(_) => (every each in messages { not first <= each.point.time <= last })
+      and every a in messages, b in messages {
+        if is_joined(a, b) { last < a.point.time or b.point.time < first }
+      }
+  }
+}
+
+pub spec fn is_joined(earlier: Message, later: Message) -> Bool {
+  later.link == :line(earlier.point.time)
+}
+
+// Whether two messages differ about one second, or `later` skips over `earlier`.
+pub spec fn conflict(earlier: Message, later: Message) -> Bool {
+  earlier.point.time == later.point.time and earlier != later
+    or later.link.previous() is some(time) and time < earlier.point.time < later.point.time
+}
+
+// Sorts the messages by time, drops repeats, and fails if any two conflict.
+fn in_order(messages: [Message]) -> List<Message> {
+  claim if succeeds { is_ordered(result) }
+  claim if succeeds {
+    every each in result { messages.has(each) }
+  }
+
+  claim if succeeds {
+    every each in messages { result.has(each) }
+  }
+
+  claim if fails {
+    any a in messages, b in messages { conflict(a, b) }
+  }
+
+  var sorted = copy messages, ordered = List<Message>()
+  sorted.sort_by_int(each => each.point.time)
+  for at, later in sorted {
+    invariant is_ordered(ordered)
+    invariant every each in ordered { messages.has(each) }
+    invariant every each in sorted[..at] { ordered.has(each) }
+    invariant if at == 0 { ordered.is_empty() } else { ordered.last() == sorted[at - 1] }
+
+    if ordered.last() is some(earlier) {
+      if later == earlier { continue }
+      time = earlier.point.time
+      if later.point.time == time or later.link.previous() is some(named) and named < time {
+        fail Conflict { time }
+      }
+    }
+
+    ordered.push(later)
+  }
+
+  ordered
+}
+
+spec fn is_ordered(messages: [Message]) -> Bool {
+  every i in 0..messages.size, j in 0..i {
+    messages[j].point.time < messages[i].point.time
+      and (messages[i].link.previous() is not some(named) or messages[j].point.time <= named)
+  }
+}
+
+fn spans_of(ordered: [Message], whole: Period) -> List<Span> {
+  proved require is_ordered(ordered)
+
+  claim covers(result, whole.first, whole.last)
+  claim every span in result { agrees(span, ordered) }
+
+  earliest = ordered.first() else return [Span { period: whole, known: :unobserved(:silent) }]
 
   // If the earliest message names one before it, that one was lost.
   var spans = List<Span>()
@@ -51,10 +147,17 @@ pub fn decode(take messages: List<Message>, whole: Period) -> List<Span> {
   add_span(edit spans, whole, whole.first, mentioned - 1, :unobserved(:unheard))
   add_span(edit spans, whole, mentioned, earliest.point.time - 1, :unobserved(:lost))
 
-  for at, earlier in messages {
+  for at, earlier in ordered {
+    invariant covers(
+      spans,
+      whole.first,
+      if at < ordered.size { min(ordered[at].point.time - 1, whole.last) } else { whole.last },
+    )
+    invariant every span in spans { agrees(span, ordered) }
+
     time = earlier.point.time
     add_span(edit spans, whole, time, time, :exact(earlier.point.level))
-    if messages.get(at + 1) is some(later) {
+    if ordered.get(at + 1) is some(later) {
       add_span(edit spans, whole, time + 1, later.point.time - 1, between(earlier, later))
     } else {
       add_span(edit spans, whole, time + 1, whole.last, :unobserved(after(earlier, whole.last)))
@@ -76,10 +179,6 @@ fn add_span(edit spans: List<Span>, whole: Period, first: Int, last: Int, known:
 // What's known of the seconds between two messages, when no other arrived between them.
 fn between(earlier: Message, later: Message) -> Knowledge {
   start = earlier.point.time
-  if later.point.time <= start or later.link.previous() is some(time) and time < start {
-    fail Conflict { time: start }
-  }
-
   match later.link {
     :line(time) if time == start => :line(earlier.point, later.point, later.tolerance)
     :gap(time) if time == start => :unobserved(:unmeasured)
