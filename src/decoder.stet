@@ -169,6 +169,8 @@ fn spans_of(ordered: [Message], whole: Period) -> List<Span> {
 
 // Adds the part of `first..=last` that's inside the whole period, if there's any.
 fn add_span(edit spans: List<Span>, whole: Period, first: Int, last: Int, known: Knowledge) {
+  proved require if known is :line(start, end, _) { start.time < first and last < end.time }
+
   from = max(first, whole.first)
   to = min(last, whole.last)
   if from <= to {

@@ -207,6 +207,8 @@ fn Encoder.reason_to_end_line(self, next: Reading) -> Reason? {
 }
 
 fn Encoder.end_line(edit self, reason: Reason) -> List<Message> {
+  claim @sent == old @sent + result and @readings == old @readings
+
   :holding(held, fan) = @state else return []
   [@send(held, reason, :line(fan.start.time))]
 }
@@ -227,6 +229,7 @@ fn Encoder.reason_to_send(self, point: Point) -> (Reason, Link)? {
 
 fn Encoder.send(edit self, reading: Reading, reason: Reason, link: Link) -> Message {
   proved require link.previous() == @sent.last()?.point.time
+  proved require if link.previous() is some(time) { time < reading.point.time }
   proved require ends_at(@readings, reading.point.time)
   proved require not @readings.has(reading.point.time)
     or @readings.get(reading.point.time) == reading
@@ -244,6 +247,8 @@ fn Encoder.send(edit self, reading: Reading, reason: Reason, link: Link) -> Mess
 }
 
 fn message_for(reading: Reading, reason: Reason, link: Link, heartbeat: Heartbeat) -> Message {
+  proved require if link.previous() is some(time) { time < reading.point.time }
+
   Message { point: reading.point, reason, link, tolerance: reading.tolerance, heartbeat }
 }
 

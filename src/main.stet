@@ -1,4 +1,6 @@
 // The command line, the input and the output. No other module uses a port.
+must only panic explicitly
+
 import cli
 import io
 import system
