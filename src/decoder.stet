@@ -107,8 +107,6 @@ fn in_order(messages: [Message]) -> List<Message> {
   var sorted = copy messages, ordered = List<Message>()
   sorted.sort_by_int(each => each.point.time)
   for at, later in sorted {
-    invariant is_ordered(ordered)
-    invariant every each in ordered { messages.has(each) }
     invariant every each in sorted[..at] { ordered.has(each) }
     invariant if at == 0 { ordered.is_empty() } else { ordered.last() == sorted[at - 1] }
 

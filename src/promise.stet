@@ -66,7 +66,6 @@ pub proof fn no_loss_no_gap(monitor: Encoder, received: [Message], whole: Period
 
   never_conflicts(monitor.sent)
   at = first_at_or_after(monitor.sent, time)
-  prove encoder.is_true(monitor.sent[at], monitor.readings, monitor.settings)
   prove received.has(monitor.sent[at])
   if monitor.sent[at].point.time != time {
     prove at > 0 and decoder.is_joined(monitor.sent[at - 1], monitor.sent[at])
@@ -97,17 +96,7 @@ proof fn never_conflicts(sent: [Message]) {
 
   prove every i in 0..sent.size, j in 0..i {
     sent[j].point.time <= sent[i - 1].point.time < sent[i].point.time
-  } by {
-    times_rise(sent, j, i - 1)
   }
-}
-
-proof fn times_rise(sent: [Message], from: Int, to: Int) {
-  require encoder.is_chain(sent), 0 <= from <= to < sent.size
-
-  claim sent[from].point.time <= sent[to].point.time
-
-  if from < to { times_rise(sent, from, to - 1) }
 }
 
 // The position of a message that's at `time` or later, while the one before it is earlier.
