@@ -28,8 +28,8 @@ pub data Span { period: Period, known: Knowledge }
     true
   })
 
-// Two messages that can't both have come from one monitor, around this time.
-pub type Conflict { pub time: Second }
+// The times of two messages that can't both have come from one monitor with a steady clock.
+pub type Conflict { pub earlier: Second, pub later: Second }
 
 // The period to report on. An end that isn't given is the furthest that the messages mention.
 pub fn period_of(messages: [Message], from: Second?, until: Second?) -> Period? {
@@ -114,7 +114,7 @@ fn in_order(messages: [Message]) -> List<Message> {
       if later == earlier { continue }
       time = earlier.point.time
       if later.point.time == time or later.link.previous() is some(named) and named < time {
-        fail Conflict { time }
+        fail Conflict { earlier: time, later: later.point.time }
       }
     }
 

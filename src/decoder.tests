@@ -40,7 +40,7 @@ test "a lost first message is noticed" {
 
 test "messages that can't be from one monitor are refused" {
   other = each(message_at(10, :line(9)), message_at(11, :line(9)), message_at(20, :gap(9)))
-  expect decode([message_at(10, :first), other], middle) fails Conflict { time: 10 }
+  expect decode([message_at(10, :first), other], middle) fails Conflict { earlier: 10, .. }
 }
 
 const all_time = Period { first: units.first_second, last: units.last_second }

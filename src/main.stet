@@ -101,8 +101,8 @@ fn decode(file: cli.File?, options: Decode) -> u8 {
   )
 
   spans = decoder.decode(messages, period) catch conflict {
-    time = units.time_text(conflict.time)
-    return complain(exit_cannot_run, "the messages conflict at {time}. Are they from one monitor?")
+    times = "{units.time_text(conflict.earlier)} and {units.time_text(conflict.later)}"
+    return complain(exit_cannot_run, "the messages for {times} conflict")
   }
 
   if options.only != :unobserved { report.write_series(spans, row => Console.print(row)) }

@@ -209,7 +209,7 @@ test "two monitors' messages aren't decoded as one" with scenarios {
     other = run_command("encode", input: rows(["00:01Z,40.0"])).stdout
     expect run_command("decode", input: truck_messages() + other) == CommandResult {
       exit_code: 2,
-      stderr: "noise: the messages conflict at 2027-01-07T22:00:01Z. Are they from one monitor?\n",
+      stderr: "noise: the messages for 2027-01-07T22:00:01Z and 2027-01-07T22:00:03Z conflict\n",
     }
   })
 }
