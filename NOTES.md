@@ -5,6 +5,7 @@
 - **May a control message loosen the tolerance?** Only back to the one that the encoder was started with, which stays a promise. A looser one is refused.
 - **Does a change of tolerance count as a reason to send?** Yes. It ends the current line, so that each line has one tolerance, and a lost message can't leave the decoder with the wrong one.
 - **When does a report end?** At the last message received, unless `--until` says otherwise. The decoder doesn't read the clock, so it only judges silence after the last message when it's given `--until`.
+- **What if a monitor's clock jumps?** The encoder trusts it. After a reading that's dated too late, earlier ones are reported and skipped until it's restarted. The decoder then refuses the log, and names the two messages that conflict, until the wrong one is taken out.
 
 ## What must always hold
 1. With no losses, every second that was measured is reconstructed within the tolerance then in force, in whole tenths of a decibel.
@@ -13,3 +14,15 @@
 4. Every second of a report is either in the series or in an unobserved period, and never in both.
 5. A monitor that's measuring never stays quiet for longer than its heartbeat, so steady noise never looks like silence.
 6. No message is wasted: each one is needed by the line, a loud reading, a sign of life, a change of tolerance, or the start or end of a run of readings.
+
+## Other rules
+- Times are whole seconds, and are printed in UTC. A leap second counts as the second after it, so the reading that follows is refused as a repeat.
+- Levels run from -999.9 to 999.9 dB. A finer level than a tenth is refused, and not rounded.
+- A line's level is rounded to the nearest tenth, with a half rounding up, and the tolerance applies to the rounded level.
+- Every point is a real reading, so its bounds have no width.
+- A reading that equals the threshold isn't loud. A line also ends early if it would rise above the threshold at a quiet reading.
+- A bad line of input is reported and skipped, so that it can't take a monitor off the air. So is a reading that isn't later than the one before.
+- Blank lines, spaces around a reading's fields and the heading `time,level` are ignored.
+- Of two controls for the same second, the one that comes later wins. A control for a second that has already been read is reported as late, and counts from the next reading.
+- Signs of life are driven by the readings. A monitor whose meter has stopped looks `silent` until it measures again, and that period then shows as `unmeasured`.
+- Messages don't name their monitor. Two different messages for one second, or a link that skips over another message, are a conflict, and nothing is decoded.
