@@ -117,6 +117,8 @@ spec fn has_gates(
 }
 
 pub fn Encoder.new(settings: Settings) -> Encoder {
+  claim result.settings == settings and result.sent.is_empty() and result.latest() is none
+
   Encoder {
     settings,
     state: :unstarted,
