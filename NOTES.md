@@ -1,6 +1,7 @@
 # Notes
 
 ## Open questions about the spec
+- **May a line's message be about five bytes longer?** Taken as yes. It names the level that the line starts from, since rule 3 can't hold without that when a restart repeats a second. Update decoders before monitors, because an older decoder calls these messages damaged. An older encoder's lines are still joined by time alone.
 - **What if the readings skip a second?** No line is drawn over it, and it's listed as unobserved. The readings on both sides are sent, so a meter that often skips costs many messages.
 - **May a control message loosen the tolerance?** Only back to the one that the encoder was started with, which stays a promise. A looser one is refused.
 - **Does a change of tolerance count as a reason to send?** Yes. It ends the current line, so that each line has one tolerance, and a lost message can't leave the decoder with the wrong one.

@@ -22,12 +22,12 @@ It reads FILE or standard input, and prints each message as soon as it's decided
     2027-01-07T22:00:02Z,60.1
     $ noise encode readings.csv | tee sent.txt
     2027-01-07T21:59:55Z,60.0,start,first,1.0,300,829fea13
-    2027-01-07T21:59:57Z,60.2,turn,line:2,1.0,300,004aabb8
-    2027-01-07T21:59:58Z,88.1,loud,line:1,1.0,300,c2e3d125
-    2027-01-07T21:59:59Z,61.0,control,line:1,1.0,300,efd1b0b7
-    2027-01-07T22:00:02Z,60.1,end,line:3,0.5,300,b01e99e8
+    2027-01-07T21:59:57Z,60.2,turn,line:2:60.0,1.0,300,40dce3ef
+    2027-01-07T21:59:58Z,88.1,loud,line:1:60.2,1.0,300,6c5bbb13
+    2027-01-07T21:59:59Z,61.0,control,line:1:88.1,1.0,300,29bd3a8a
+    2027-01-07T22:00:02Z,60.1,end,line:3:61.0,0.5,300,7f08e8f5
 
-A message gives its time, level, reason, link, tolerance, heartbeat in seconds, and a CRC-32 of what's before the last comma. The link `line:2` means that a line joins it to the message 2 seconds earlier, `gap:2` that nothing was measured in between, and `first` that the encoder has just started.
+A message gives its time, level, reason, link, tolerance, heartbeat in seconds, and a CRC-32 of what's before the last comma. The link `line:2:60.0` means that a line joins it to the message 2 seconds earlier, whose level was 60.0, `gap:2` that nothing was measured in between, and `first` that the encoder has just started. Older encoders wrote just `line:2`, which is still read.
 
 ## Decoding
 
@@ -63,7 +63,7 @@ The reading was from `low` to `high`. An unobserved period has one row with no l
 
 Both commands exit with 1 if they reported a bad line and went on, and with 2 for a wrong option, unreadable input, conflicting messages or an empty period.
 
-The encoder's memory doesn't grow with the readings, and it takes about 6 seconds for a year of them. The decoder holds every message, at about 200 bytes each.
+The encoder's memory doesn't grow with the readings, and it takes about 6 seconds for a year of them. The decoder holds every message, at about 220 bytes each.
 
 ## What's proved
 

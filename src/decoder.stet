@@ -80,7 +80,8 @@ pub spec fn agrees(span: Span, messages: [Message]) -> Bool {
 }
 
 pub spec fn is_joined(earlier: Message, later: Message) -> Bool {
-  later.link == :line(earlier.point.time)
+  later.link == :line(earlier.point.time, earlier.point.level)
+    or later.link == :line(earlier.point.time, none)
 }
 
 // Whether two messages differ about one second, or `later` skips over `earlier`.
@@ -178,11 +179,12 @@ fn add_span(edit spans: List<Span>, whole: Period, first: Int, last: Int, known:
 
 // What's known of the seconds between two messages, when no other arrived between them.
 fn between(earlier: Message, later: Message) -> Knowledge {
-  start = earlier.point.time
+  start = earlier.point
   match later.link {
-    :line(time) if time == start => :line(earlier.point, later.point, later.tolerance)
-    :gap(time) if time == start => :unobserved(:unmeasured)
-    :line(_) | :gap(_) => :unobserved(:lost)
+    :line(time, level) if time == start.time and (level is none or level == start.level) =>
+      :line(start, later.point, later.tolerance)
+    :gap(time) if time == start.time => :unobserved(:unmeasured)
+    :line(_, _) | :gap(_) => :unobserved(:lost)
     :first => :unobserved(:restart)
   }
 }

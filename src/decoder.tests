@@ -21,14 +21,19 @@ fn known_for(later_link: Link) -> Knowledge {
 }
 
 test "a line is drawn only to the message that the later one names" {
-  expect known_for(:line(10)) == :line(point(10), point(20), 10)
-  expect known_for(each(Link.line(11), Link.gap(19))) == :unobserved(:lost)
+  expect known_for(:line(10, 500)) == :line(point(10), point(20), 10)
+  expect known_for(each(Link.line(11, 500), Link.line(10, 501), Link.gap(19))) == :unobserved(:lost)
   expect known_for(:gap(10)) == :unobserved(:unmeasured)
   expect known_for(:first) == :unobserved(:restart)
 }
 
+test "an older encoder's line is joined by its time alone" {
+  expect known_for(:line(10, none)) == :line(point(10), point(20), 10)
+  expect known_for(:line(11, none)) == :unobserved(:lost)
+}
+
 test "a lost first message is noticed" {
-  messages = [message_at(20, :line(10))]
+  messages = [message_at(20, :line(10, 500))]
   expect period_of(messages, none, none) == Period { first: 10, last: 20 }
   expect decode(messages, Period { first: 5, last: 25 }) == [
     span(5, 9, :unobserved(:unheard)),
@@ -39,7 +44,8 @@ test "a lost first message is noticed" {
 }
 
 test "messages that can't be from one monitor are refused" {
-  other = each(message_at(10, :line(9)), message_at(11, :line(9)), message_at(20, :gap(9)))
+  other =
+    each(message_at(10, :line(9, 500)), message_at(11, :line(9, 500)), message_at(20, :gap(9)))
   expect decode([message_at(10, :first), other], middle) fails Conflict { earlier: 10, .. }
 }
 

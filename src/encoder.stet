@@ -32,9 +32,10 @@ pub spec fn is_true(sent: Message, readings: SpecMap<Int, Reading>, settings: Se
       if time < sent.point.time { not readings.has(time) }
     }
     :gap(start) => every time in start + 1..sent.point.time { not readings.has(time) }
-    :line(start) => sent.point.time - start <= settings.heartbeat
+    :line(start, level) => sent.point.time - start <= settings.heartbeat
       and readings.get(start) is some(first)
       and first.point.time == start
+      and level == first.point.level
       and stays_near(first.point, sent.point, sent.tolerance, readings, settings.threshold)
   }
 }
@@ -212,7 +213,7 @@ fn Encoder.end_line(edit self, reason: Reason) -> List<Message> {
   claim @sent == old @sent + result and @readings == old @readings
 
   :holding(held, fan) = @state else return []
-  [@send(held, reason, :line(fan.start.time))]
+  [@send(held, reason, line_from(fan.start))]
 }
 
 // Why `point` has to be sent at once, if it does, and how it relates to the last point sent.
@@ -220,14 +221,16 @@ fn Encoder.reason_to_send(self, point: Point) -> (Reason, Link)? {
   start = match @state {
     :unstarted => return (:start, :first)
     :sent(last) if point.time != last.time + 1 => return (:start, :gap(last.time))
-    :sent(last) => last.time
-    :holding(_, fan) => fan.start.time
+    :sent(last) => last
+    :holding(_, fan) => fan.start
   }
 
-  if point.level > @settings.threshold { return (:loud, :line(start)) }
-  if point.time - start >= @settings.heartbeat { return (:heartbeat, :line(start)) }
+  if point.level > @settings.threshold { return (:loud, line_from(start)) }
+  if point.time - start.time >= @settings.heartbeat { return (:heartbeat, line_from(start)) }
   none
 }
+
+fn line_from(start: Point) -> Link { :line(start.time, start.level) }
 
 fn Encoder.send(edit self, reading: Reading, reason: Reason, link: Link) -> Message {
   proved require link.previous() == @sent.last()?.point.time

@@ -27,9 +27,9 @@ test "encode sends turning points and loud readings" with scenarios {
     expect encoded.exit_code == 0 and encoded.stderr == ""
     expect bodies(encoded.stdout) == rows([
       "00:00Z,60.0,start,first,1.0,300",
-      "00:03Z,60.3,turn,line:3,1.0,300",
-      "00:04Z,88.1,loud,line:1,1.0,300",
-      "00:06Z,61.0,end,line:2,1.0,300",
+      "00:03Z,60.3,turn,line:3:60.0,1.0,300",
+      "00:04Z,88.1,loud,line:1:60.3,1.0,300",
+      "00:06Z,61.0,end,line:2:88.1,1.0,300",
     ])
     expect run_command("encode", input: "") == CommandResult {}
   })
@@ -40,8 +40,8 @@ test "encode follows its options" with scenarios {
     options = "--tolerance 30 --threshold 88.1 --heartbeat 5s"
     expect bodies(run_command("encode {options}", input: passing_truck).stdout) == rows([
       "00:00Z,60.0,start,first,30.0,5",
-      "00:05Z,75.0,heartbeat,line:5,30.0,5",
-      "00:06Z,61.0,end,line:1,30.0,5",
+      "00:05Z,75.0,heartbeat,line:5:60.0,30.0,5",
+      "00:06Z,61.0,end,line:1:75.0,30.0,5",
     ])
   })
 }
@@ -85,11 +85,11 @@ test "controls tighten the tolerance from their time on, and then restore it" wi
     expect encoded.exit_code == 0 and encoded.stderr == ""
     expect bodies(encoded.stdout) == rows([
       "00:00Z,50.0,start,first,1.0,300",
-      "00:03Z,50.4,control,line:3,1.0,300",
-      "00:04Z,50.0,turn,line:1,0.2,300",
-      "00:05Z,50.4,turn,line:1,0.2,300",
-      "00:06Z,50.0,control,line:1,0.2,300",
-      "00:10Z,50.0,end,line:4,1.0,300",
+      "00:03Z,50.4,control,line:3:50.0,1.0,300",
+      "00:04Z,50.0,turn,line:1:50.4,0.2,300",
+      "00:05Z,50.4,turn,line:1:50.0,0.2,300",
+      "00:06Z,50.0,control,line:1:50.4,0.2,300",
+      "00:10Z,50.0,end,line:4:50.0,1.0,300",
     ])
   })
 }
@@ -103,8 +103,8 @@ test "a late control is reported, and holds from the next reading" with scenario
       == "noise: line 5: the control came too late for readings up to 2027-01-07T22:00:03Z\n"
     expect bodies(encoded.stdout) == rows([
       "00:00Z,50.0,start,first,1.0,300",
-      "00:03Z,50.4,control,line:3,1.0,300",
-      "00:06Z,50.0,end,line:3,0.5,300",
+      "00:03Z,50.4,control,line:3:50.0,1.0,300",
+      "00:06Z,50.0,end,line:3:50.4,0.5,300",
     ])
   })
 }
@@ -162,11 +162,12 @@ test "a damaged message is reported, and counts as lost" with scenarios {
   ])
   unobserved = rows(["00:01Z,2027-01-07T22:00:03Z,3,lost"])
   with_tool(() => {
-    expect run_command("decode", input: truck_messages().replace("60.3", "69.3")) == CommandResult {
-      exit_code: 1,
-      stdout: "{series_heading}{series}\n{unobserved_heading}{unobserved}",
-      stderr: "noise: line 2: the message is damaged, and counts as lost\n",
-    }
+    expect run_command("decode", input: truck_messages().replace("Z,60.3", "Z,69.3"))
+      == CommandResult {
+        exit_code: 1,
+        stdout: "{series_heading}{series}\n{unobserved_heading}{unobserved}",
+        stderr: "noise: line 2: the message is damaged, and counts as lost\n",
+      }
   })
 }
 
@@ -211,5 +212,16 @@ test "two monitors' messages aren't decoded as one" with scenarios {
       exit_code: 2,
       stderr: "noise: the messages for 2027-01-07T22:00:01Z and 2027-01-07T22:00:03Z conflict\n",
     }
+  })
+}
+
+test "a line doesn't start from another run's point for the same second" with scenarios {
+  with_tool(() => {
+    loud = run_command("encode", input: rows(["00:00Z,95.0"])).stdout
+    quiet = run_command("encode", input: ripple(0, 6)).stdout
+    series = rows(["00:00Z,95.0,95.0,95.0", "00:01Z,,,", "00:06Z,50.0,50.0,50.0"])
+    unobserved = rows(["00:01Z,2027-01-07T22:00:05Z,5,lost"])
+    expect run_command("decode", input: loud + quiet.lines()[1])
+      == CommandResult { stdout: "{series_heading}{series}\n{unobserved_heading}{unobserved}" }
   })
 }

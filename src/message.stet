@@ -6,7 +6,7 @@
 // another one means.
 import crc
 import ./line { Point }
-import ./units { Second, Tolerance }
+import ./units { Level, Second, Tolerance }
 
 // The most seconds between messages from a monitor that's measuring.
 pub type Heartbeat = Int where 1 <= it <= units.last_second - units.first_second
@@ -22,15 +22,18 @@ pub type Reason =
 
 // How a point relates to the one that was sent before it. That one is named by its time, since a
 // counter would start again when the monitor restarts, and could join points from different runs.
+//
+// Two runs can still share a second, so a line also names the level that it starts from. Only
+// messages from older encoders leave that out.
 pub type Link =
-  | first         // Nothing was sent before it since the encoder started.
-  | line(Second)  // Every second in between was measured, and is near the straight line.
-  | gap(Second)   // Nothing in between was measured.
+  | first                 // Nothing was sent before it since the encoder started.
+  | line(Second, Level?)  // Every second in between was measured, and is near the straight line.
+  | gap(Second)           // Nothing in between was measured.
 
 pub fn Link.previous(self) -> Second? {
   match self {
     :first => none
-    :line(time) | :gap(time) => time
+    :line(time, _) | :gap(time) => time
   }
 }
 
@@ -45,12 +48,14 @@ pub data Message {
 pub fn Message.to_line(self) -> Text {
   link = match @link {
     :first => "first"
-    :line(time) => "line:{@point.time - time}"
+    :line(time, some(level)) => "line:{@point.time - time}:{units.decibels_text(level)}"
+    :line(time, none) => "line:{@point.time - time}"
     :gap(time) => "gap:{@point.time - time}"
   }
 
-  point = "{units.time_text(@point.time)},{units.decibels_text(@point.level)}"
-  body = "{point},{@reason.name},{link},{units.decibels_text(@tolerance)},{@heartbeat}"
+  time = units.time_text(@point.time)
+  level = units.decibels_text(@point.level)
+  body = "{time},{level},{@reason.name},{link},{units.decibels_text(@tolerance)},{@heartbeat}"
   "{body},{checksum(body)}"
 }
 
@@ -73,12 +78,15 @@ fn parse_link(text: Str, time: Second) -> Link? {
   claim if result is some(link) and link.previous() is some(earlier) { earlier < time }
 
   if text == "first" { return :first }
-  (kind, some(digits)) = text.cut(':') else return none
+  (kind, some(rest)) = text.cut(':') else return none
+  (digits, level) = rest.cut(':')
   seconds_back = try digits.parse_digits(10)
   if not 1 <= seconds_back <= time - units.first_second { return none }
-  match kind {
-    "line" => :line(time - Int(seconds_back))
-    "gap" => :gap(time - Int(seconds_back))
+  start = time - Int(seconds_back)
+  match (kind, level) {
+    ("line", some(decibels)) => :line(start, try units.parse_level(decibels))
+    ("line", none) => :line(start, none)
+    ("gap", none) => :gap(start)
     else => none
   }
 }
