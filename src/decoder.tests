@@ -1,4 +1,4 @@
-import ./encoder { Reading, Settings }
+import ./encoder { Encoder, Reading, Settings }
 import ./message { Link }
 import ./streets { Event, SmallHeartbeat, encode_all, readings_of }
 
@@ -64,14 +64,15 @@ fn estimates(messages: List<Message>, whole: Period = all_time) -> Map<Int, Esti
   found
 }
 
-fn expect_true_to(reading: Reading, estimate: Estimate) {
+fn is_true_to(reading: Reading, estimate: Estimate) -> Bool {
   level = reading.point.level
-  expect (estimate.level - level).abs() <= reading.tolerance
-  expect estimate.low <= level <= estimate.high
-  expect estimate.high - estimate.low <= 2 * reading.tolerance
   if max(level, estimate.level) > streets.threshold {
-    expect estimate == Estimate { level, low: level, high: level }
+    return estimate == Estimate { level, low: level, high: level }
   }
+
+  (estimate.level - level).abs() <= reading.tolerance
+    and estimate.low <= level <= estimate.high
+    and estimate.high - estimate.low <= 2 * reading.tolerance
 }
 
 test "with no losses, just the measured seconds come back, each within its tolerance" (
@@ -82,7 +83,7 @@ test "with no losses, just the measured seconds come back, each within its toler
   messages = encode_all(readings, Settings { threshold: streets.threshold, heartbeat })
   found = estimates(messages)
   expect found.keys() == readings.map(reading => Int(reading.point.time))
-  for reading in readings { expect_true_to(reading, found[reading.point.time]) }
+  for reading in readings { expect is_true_to(reading, found[reading.point.time]) }
 }
 
 type Fate = arrives | arrives_first | arrives_twice | is_lost
@@ -93,21 +94,75 @@ test "a lost message takes away its two lines, and nothing else changes" (
   fates: [Fate; 11],
 ) {
   messages = encode_all(readings_of(events), Settings { threshold: streets.threshold, heartbeat })
-  var expected = estimates(messages), received = List<Message>()
-  for at, sent in messages {
-    match fates[at % fates.size] {
-      :arrives => received.push(sent)
-      :arrives_first => received.insert(0, sent)
-      :arrives_twice => received = [sent] + received + [sent]
-      :is_lost => {
-        before = messages.get(at - 1)?.point.time else -1
-        after = messages.get(at + 1)?.point.time else units.last_second
-        expected.retain((time, _) => not before < time < after)
-      }
+  var expected = estimates(messages)
+  for at in 0..messages.size {
+    if fates[at % fates.size] == :is_lost {
+      before = messages.get(at - 1)?.point.time else -1
+      after = messages.get(at + 1)?.point.time else units.last_second
+      expected.retain((time, _) => not before < time < after)
     }
   }
 
-  expect estimates(received) == expected
+  expect estimates(deliver(messages, fates)) == expected
+}
+
+// A run of the encoder starts `pause` seconds after the last reading of the run before it.
+data Run { pause: Pause, events: FewEvents, heartbeat: SmallHeartbeat, is_cut_off: Bool }
+type Pause = Int where -3 <= it <= 5
+type FewEvents = List<Event> where it.size <= 6
+type FewRuns = List<Run> where it.size <= 4
+
+data History { readings: List<Reading> = [], sent: List<Message> = [] }
+
+fn history_of(runs: [Run]) -> History {
+  var history = History {}
+  for run in runs {
+    start = (history.readings.last()?.point.time else 0) + run.pause
+    var station = Encoder(Settings { threshold: streets.threshold, heartbeat: run.heartbeat })
+    for reading in readings_of(run.events, start) {
+      history.sent.append(station.add(reading))
+      history.readings.push(reading)
+    }
+
+    if not run.is_cut_off { history.sent.append(station.finish()) }
+  }
+
+  history
+}
+
+fn History.has_steady_clock(self) -> Bool {
+  every i in 1..@readings.size { @readings[i - 1].point.time < @readings[i].point.time }
+}
+
+fn deliver(sent: [Message], fates: [Fate]) -> List<Message> {
+  var received = List<Message>()
+  for at, each in sent {
+    match fates[at % fates.size] {
+      :arrives => received.push(each)
+      :arrives_first => received.insert(0, each)
+      :arrives_twice => received = [each] + received + [each]
+      :is_lost => {}
+    }
+  }
+
+  received
+}
+
+test "restarts and losses never mislead, even if the clock goes back" (
+  runs: FewRuns,
+  fates: [Fate; 11],
+) {
+  history = history_of(runs)
+  found = estimates(deliver(history.sent, fates)) catch _ {
+    expect not history.has_steady_clock()
+    return
+  }
+
+  for time, estimate in found {
+    expect history.readings.any(
+      reading => reading.point.time == time and is_true_to(reading, estimate)
+    )
+  }
 }
 
 test "a shorter period shows the same levels" (events: List<Event>, from: u8, length: u8) {

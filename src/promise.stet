@@ -1,5 +1,5 @@
-// What the encoder and the decoder promise together. Nothing here runs. Each claim is about any
-// encoder, after any readings.
+// What the encoder and the decoder promise together. Nothing here runs. A run is any encoder, after
+// any readings. A restart begins another run, which may have other settings.
 import ./decoder { Estimate, Period, Span }
 import ./encoder { Encoder, Reading }
 import ./message { Message }
@@ -15,77 +15,135 @@ pub spec fn is_faithful(estimate: Estimate, reading: Reading, threshold: Int) ->
     and (level <= threshold or estimate.low == estimate.level == estimate.high)
 }
 
-// Whatever is lost, repeated or reordered, decoding succeeds, and each level that it shows is
-// faithful to a reading that was taken at that second.
+// Whether each message was sent by one of the runs. Any may be missing, repeated or out of order.
+pub spec fn came_from(received: [Message], runs: [Encoder]) -> Bool {
+  every each in received {
+    any run in runs { run.sent.has(each) }
+  }
+}
+
+// Whether each run's readings are later than those of the runs before it. A run needn't have
+// finished, since a power cut gives no warning.
+pub spec fn follow_one_another(runs: [Encoder]) -> Bool {
+  every i in 0..runs.size, j in 0..i {
+    every earlier: Int, later: Int {
+      if runs[j].readings.has(earlier) and runs[i].readings.has(later) { earlier < later }
+    }
+  }
+}
+
+pub spec fn is_faithful_to(run: Encoder, time: Int, estimate: Estimate) -> Bool {
+  run.readings.get(time) is some(reading) and is_faithful(estimate, reading, run.settings.threshold)
+}
+
+// Whatever is lost, repeated or reordered, and even if a restart turns the clock back, each level
+// that's shown is faithful to a reading that was taken at that second.
 pub proof fn losses_never_mislead(
-  monitor: Encoder,
+  runs: [Encoder],
   received: [Message],
   whole: Period,
   time: Second,
 ) {
-  require every each in received { monitor.sent.has(each) }
+  require came_from(received, runs)
 
-  claim every span in decoder.decode(received, whole) {
-    if span.period.first <= time <= span.period.last and span.estimate(time) is some(estimate) {
-      monitor.readings.get(time) is some(reading)
-        and is_faithful(estimate, reading, monitor.settings.threshold)
+  claim if decoder.decode(received, whole) returns spans {
+    every span in spans {
+      if span.period.first <= time <= span.period.last and span.estimate(time) is some(estimate) {
+        any run in runs { is_faithful_to(run, time, estimate) }
+      }
     }
   }
 
-  never_conflicts(monitor.sent)
-  prove every span in decoder.decode(received, whole) {
-    if span.period.first <= time <= span.period.last and span.estimate(time) is some(estimate) {
-      monitor.readings.get(time) is some(reading)
-        and is_faithful(estimate, reading, monitor.settings.threshold)
+  prove every span: Span {
+    if decoder.agrees(span, received)
+        and span.period.first <= time <= span.period.last
+        and span.estimate(time) is some(estimate) {
+      any run in runs { is_faithful_to(run, time, estimate) }
     }
   } by {
-    span_is_faithful(monitor, received, span, time)
+    span_is_faithful(runs, received, span, time)
   }
+}
+
+// Restarts and losses alone never get a log refused.
+pub proof fn decoding_succeeds(runs: [Encoder], received: [Message], whole: Period) {
+  require came_from(received, runs), follow_one_another(runs)
+
+  claim decoder.decode(received, whole) succeeds
+
+  runs_never_conflict(runs)
 }
 
 // No line passes over a message that was sent, whether or not that message arrived.
-pub proof fn no_line_crosses_a_message(monitor: Encoder, received: [Message], whole: Period) {
-  require every each in received { monitor.sent.has(each) }
+pub proof fn no_line_crosses_a_message(runs: [Encoder], received: [Message], whole: Period) {
+  require came_from(received, runs), follow_one_another(runs)
 
-  claim every span in decoder.decode(received, whole), each in monitor.sent {
+  claim every span in decoder.decode(received, whole), run in runs, each in run.sent {
     if span.known is :line(start, end, _) { not start.time < each.point.time < end.time }
   }
 
-  never_conflicts(monitor.sent)
+  runs_never_conflict(runs)
 }
 
-// If the encoder has finished and every message arrives, no reading is in an unobserved period.
-pub proof fn no_loss_no_gap(monitor: Encoder, received: [Message], whole: Period, time: Second) {
-  require monitor.has_sent_all(), monitor.readings.has(time)
-  require every each in received { monitor.sent.has(each) }
-  require every each in monitor.sent { received.has(each) }
+// If all of a run's messages arrive, none of its readings is in an unobserved period, whatever
+// became of the other runs. If the run was cut off, that holds as far as its last message.
+pub proof fn no_loss_no_gap(run: Encoder, received: [Message], whole: Period, time: Second) {
+  require run.readings.has(time)
+  require run.has_sent_all() or run.sent.last() is some(last) and time <= last.point.time
+  require every each in run.sent { received.has(each) }
 
-  claim every span in decoder.decode(received, whole) {
-    if span.period.first <= time <= span.period.last { span.estimate(time) is not none }
+  claim if decoder.decode(received, whole) returns spans {
+    every span in spans {
+      if span.period.first <= time <= span.period.last { span.estimate(time) is not none }
+    }
   }
 
-  never_conflicts(monitor.sent)
-  at = first_at_or_after(monitor.sent, time)
-  prove received.has(monitor.sent[at])
-  if monitor.sent[at].point.time != time {
-    prove at > 0 and decoder.is_joined(monitor.sent[at - 1], monitor.sent[at])
-    prove received.has(monitor.sent[at - 1])
+  at = first_at_or_after(run.sent, time)
+  prove received.has(run.sent[at])
+  if run.sent[at].point.time != time {
+    prove at > 0 and decoder.is_joined(run.sent[at - 1], run.sent[at])
+    prove received.has(run.sent[at - 1])
   }
 }
 
-proof fn span_is_faithful(monitor: Encoder, received: [Message], span: Span, time: Second) {
-  require every each in received { monitor.sent.has(each) }
-  require decoder.agrees(span, received)
+proof fn span_is_faithful(runs: [Encoder], received: [Message], span: Span, time: Second) {
+  require came_from(received, runs), decoder.agrees(span, received)
 
   claim if span.period.first <= time <= span.period.last and span.estimate(time) is some(estimate) {
-    monitor.readings.get(time) is some(reading)
-      and is_faithful(estimate, reading, monitor.settings.threshold)
+    any run in runs { is_faithful_to(run, time, estimate) }
   }
 
-  prove every each in received { encoder.is_true(each, monitor.readings, monitor.settings) }
+  prove every each in received {
+    any run in runs { encoder.is_true(each, run.readings, run.settings) }
+  }
 
   if span.known is :line(start, end, tolerance) {
-    prove encoder.stays_near(start, end, tolerance, monitor.readings, monitor.settings.threshold)
+    prove any run in runs {
+      encoder.stays_near(start, end, tolerance, run.readings, run.settings.threshold)
+    }
+  }
+}
+
+proof fn runs_never_conflict(runs: [Encoder]) {
+  require follow_one_another(runs)
+
+  claim every one in runs, other in runs, a in one.sent, b in other.sent {
+    not decoder.conflict(a, b)
+  }
+
+  prove every i in 0..runs.size, j in 0..runs.size {
+    every a in runs[i].sent, b in runs[j].sent { not decoder.conflict(a, b) }
+  } by {
+    never_conflicts(runs[i].sent)
+    mentions_only_readings(runs[i])
+    mentions_only_readings(runs[j])
+  }
+}
+
+proof fn mentions_only_readings(run: Encoder) {
+  claim every each in run.sent {
+    run.readings.has(each.point.time)
+      and (each.link.previous() is not some(named) or run.readings.has(named))
   }
 }
 

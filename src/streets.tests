@@ -17,8 +17,8 @@ pub type Event =
   | skip(Seconds)
   | tolerance(SmallTolerance)
 
-pub fn readings_of(events: [Event]) -> List<Reading> {
-  var readings = List<Reading>(), time = 0, tolerance: Tolerance = 2
+pub fn readings_of(events: [Event], start: Int = 0) -> List<Reading> {
+  var readings = List<Reading>(), time = start, tolerance: Tolerance = 2
   for event in events {
     var levels = List<Level>()
     match event {
