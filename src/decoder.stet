@@ -46,6 +46,10 @@ pub fn decode(messages: [Message], whole: Period) -> List<Span> {
     every span in result { agrees(span, messages) }
   }
 
+  claim if succeeds {
+    every span in result { has_right_cause(span, messages, whole.last) }
+  }
+
   claim if fails {
     any a in messages, b in messages { conflict(a, b) }
   }
@@ -76,6 +80,52 @@ pub spec fn agrees(span: Span, messages: [Message]) -> Bool {
       and every a in messages, b in messages {
         if is_joined(a, b) { last < a.point.time or b.point.time < first }
       }
+  }
+}
+
+// Whether an unobserved span has the cause that the messages give it, in a report that ends at
+// `until`. No span can meet two of these conditions.
+pub spec fn has_right_cause(span: Span, messages: [Message], until: Int) -> Bool {
+  :unobserved(cause) = span.known else return true
+  first = span.period.first
+  last = span.period.last
+  match cause {
+    :lost => (any each in messages { first_mentioned(each) <= first }) and any next in messages {
+      is_next(next, last, messages) and names_a_missing_one(next, messages)
+    }
+    :unmeasured => any a in messages, b in messages {
+      b.link == :gap(a.point.time) and a.point.time < first and last < b.point.time
+    }
+    :restart => (any each in messages { each.point.time < first })
+      and any next in messages { is_next(next, last, messages) and next.link == :first }
+    :unheard => messages.size > 0 and every each in messages { last < first_mentioned(each) }
+    :pending => any latest in messages {
+      is_latest(latest, messages) and latest.point.time < first and until < next_due(latest)
+    }
+    :silent => messages.is_empty() or any latest in messages {
+      is_latest(latest, messages) and latest.point.time < first and next_due(latest) <= until
+    }
+  }
+}
+
+// The earliest second that a message speaks of.
+pub spec fn first_mentioned(sent: Message) -> Int { sent.link.previous() else sent.point.time }
+
+// The second by which a monitor that's measuring sends another message.
+pub spec fn next_due(sent: Message) -> Int { sent.point.time + sent.heartbeat }
+
+// Whether `next` is the first of the messages after `time`.
+pub spec fn is_next(next: Message, time: Int, messages: [Message]) -> Bool {
+  time < next.point.time and every each in messages { not time < each.point.time < next.point.time }
+}
+
+pub spec fn is_latest(latest: Message, messages: [Message]) -> Bool {
+  every each in messages { each.point.time <= latest.point.time }
+}
+
+pub spec fn names_a_missing_one(later: Message, messages: [Message]) -> Bool {
+  later.link != :first and every each in messages {
+    not is_joined(each, later) and later.link != :gap(each.point.time)
   }
 }
 
@@ -137,6 +187,7 @@ fn spans_of(ordered: [Message], whole: Period) -> List<Span> {
 
   claim covers(result, whole.first, whole.last)
   claim every span in result { agrees(span, ordered) }
+  claim every span in result { has_right_cause(span, ordered, whole.last) }
 
   earliest = ordered.first() else return [Span { period: whole, known: :unobserved(:silent) }]
 
@@ -153,6 +204,7 @@ fn spans_of(ordered: [Message], whole: Period) -> List<Span> {
       if at < ordered.size { min(ordered[at].point.time - 1, whole.last) } else { whole.last },
     )
     invariant every span in spans { agrees(span, ordered) }
+    invariant every span in spans { has_right_cause(span, ordered, whole.last) }
 
     time = earlier.point.time
     add_span(edit spans, whole, time, time, :exact(earlier.point.level))

@@ -165,6 +165,48 @@ test "restarts and losses never mislead, even if the clock goes back" (
   }
 }
 
+// A slow model of why a second is unobserved. Unlike the decoder, it knows what was really sent.
+fn cause_at(time: Int, sent: [Message], received: [Message], until: Int) -> Cause {
+  earlier = sent.last_where(each => each.point.time < time and received.has(each))
+  next = sent.find_where(each => each.point.time > time and received.has(each)) else {
+    latest = earlier else return :silent
+    return if until < latest.point.time + latest.heartbeat { :pending } else { :silent }
+  }
+
+  if sent[next].link == :first {
+    return if earlier is none { :unheard } else { :restart }
+  }
+
+  if received.has(sent[next - 1]) { return :unmeasured }
+  if earlier is none and time < sent[next - 1].point.time { :unheard } else { :lost }
+}
+
+type Offset = Int where 0 <= it <= 60
+
+test "each unobserved second has the cause that a slow model gives it" (
+  runs: FewRuns,
+  fates: [Fate; 11],
+  from: Offset,
+  length: Offset,
+) {
+  // The model needs the messages to have been sent in order of time.
+  sent = history_of(runs.map(run => Run { ..run, pause: max(run.pause, 1) })).sent
+  received = deliver(sent, fates)
+  whole = Period { first: from, last: from + length }
+  for part in decode(received, whole) {
+    :unobserved(cause) = part.known else continue
+    for time in part.period.first..=part.period.last {
+      expect cause == cause_at(time, sent, received, whole.last)
+    }
+  }
+}
+
+test "silence is judged by the heartbeat of the latest run" {
+  messages = [Message { ..message_at(20, :first), heartbeat: 5 }, message_at(10, :first)]
+  (last, cause) = each((24, Cause.pending), (25, Cause.silent))
+  expect decode(messages, Period { first: 23, last }) == [span(23, last, :unobserved(cause))]
+}
+
 test "a shorter period shows the same levels" (events: List<Event>, from: u8, length: u8) {
   settings = Settings { threshold: streets.threshold, heartbeat: 30 }
   messages = encode_all(readings_of(events), settings)

@@ -106,6 +106,78 @@ pub proof fn no_loss_no_gap(run: Encoder, received: [Message], whole: Period, ti
   }
 }
 
+// A monitor that measured up to the end of the report, and whose latest message arrived, is never
+// called silent, however steady the noise was and whatever else was lost.
+pub proof fn steady_noise_is_not_silence(
+  runs: [Encoder],
+  run: Encoder,
+  received: [Message],
+  whole: Period,
+) {
+  require came_from(received, runs), follow_one_another(runs), runs.has(run)
+  require run.latest() is some(time) and whole.last <= time
+  require run.sent.last() is some(last) and received.has(last)
+
+  claim every span in decoder.decode(received, whole) { span.known != :unobserved(:silent) }
+
+  runs_never_conflict(runs)
+}
+
+// Once a sign of life is overdue, all of the time since the latest message is called silent.
+pub proof fn silence_is_noticed(received: [Message], latest: Message, whole: Period) {
+  require received.has(latest),
+    every each in received { each == latest or each.point.time < latest.point.time }
+  require latest.point.time + latest.heartbeat <= whole.last
+
+  claim if decoder.decode(received, whole) returns spans {
+    every span in spans {
+      if latest.point.time < span.period.last { span.known == :unobserved(:silent) }
+    }
+  }
+}
+
+// A loss is only reported if a message was sent and didn't arrive.
+pub proof fn no_false_loss(runs: [Encoder], received: [Message], whole: Period) {
+  require came_from(received, runs)
+  require every run in runs, each in run.sent { received.has(each) }
+
+  claim if decoder.decode(received, whole) returns spans {
+    every span in spans { span.known != :unobserved(:lost) }
+  }
+
+  prove every run in runs, i in 0..run.sent.size {
+    not decoder.names_a_missing_one(run.sent[i], received)
+  } by {
+    prove i == 0 or received.has(run.sent[i - 1])
+  }
+}
+
+// No reading was taken in a period that's called unmeasured.
+pub proof fn unmeasured_is_true(runs: [Encoder], received: [Message], whole: Period, time: Second) {
+  require came_from(received, runs), follow_one_another(runs)
+  require any run in runs { run.readings.has(time) }
+
+  claim every span in decoder.decode(received, whole) {
+    if span.period.first <= time <= span.period.last { span.known != :unobserved(:unmeasured) }
+  }
+
+  runs_never_conflict(runs)
+  prove every run in runs, each in run.sent {
+    if each.link is :gap(start) { not start < time < each.point.time }
+  } by {
+    mentions_only_readings(run)
+  }
+}
+
+// Losses never make one run look like two.
+pub proof fn no_false_restart(run: Encoder, received: [Message], whole: Period) {
+  require every each in received { run.sent.has(each) }
+
+  claim every span in decoder.decode(received, whole) { span.known != :unobserved(:restart) }
+
+  never_conflicts(run.sent)
+}
+
 proof fn span_is_faithful(runs: [Encoder], received: [Message], span: Span, time: Second) {
   require came_from(received, runs), decoder.agrees(span, received)
 
