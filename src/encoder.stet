@@ -67,6 +67,24 @@ pub spec fn stays_near(
   }
 }
 
+// Whether the reason that a message gives for being sent is borne out by the readings.
+pub spec fn is_needed(sent: Message, readings: SpecMap<Int, Reading>, settings: Settings) -> Bool {
+  time = sent.point.time
+  own = readings.get(time) else return false
+  match sent.reason {
+    :start => not readings.has(time - 1)
+    :turn => sent.link is :line(start, _)
+      and readings.get(start) is some(first)
+      and readings.get(time + 1) is some(next)
+      and next.tolerance == own.tolerance
+      and not stays_near(first.point, next.point, own.tolerance, readings, settings.threshold)
+    :loud => own.point.level > settings.threshold
+    :heartbeat => sent.link is :line(start, _) and time - start >= settings.heartbeat
+    :control => readings.get(time + 1) is some(next) and next.tolerance != own.tolerance
+    :end => not readings.has(time + 1)
+  }
+}
+
 // Whether each message names the one before it.
 pub spec fn is_chain(sent: [Message]) -> Bool {
   (sent.is_empty() or sent[0].link == :first)
@@ -162,6 +180,11 @@ pub fn Encoder.add(edit self, reading: Reading) -> List<Message> {
     @sent.last() is some(last) and reading.point.time - last.point.time < @settings.heartbeat
   }
 
+  // No message is wasted.
+  claim if succeeds {
+    every each in result { is_needed(each, @readings, @settings) }
+  }
+
   if @latest() is some(latest) and reading.point.time <= latest { fail OutOfOrder { latest } }
 
   var messages = List<Message>()
@@ -179,6 +202,7 @@ pub fn Encoder.add(edit self, reading: Reading) -> List<Message> {
 pub fn Encoder.finish(edit self) -> List<Message> {
   claim @sent == old @sent + result and @readings == old @readings and @settings == old @settings
   claim @has_sent_all()
+  claim every each in result { is_needed(each, @readings, @settings) }
 
   @end_line(:end)
 }
