@@ -168,7 +168,7 @@ pub fn Encoder.add(edit self, reading: Reading) -> List<Message> {
     @readings == (old @readings).with_entry(reading.point.time, reading)
   }
 
-  claim if fails { @sent == old @sent and @readings == old @readings }
+  claim if fails { identical(self, old self) }
 
   // A loud reading is sent at once.
   claim if succeeds and reading.point.level > @settings.threshold {
@@ -201,7 +201,7 @@ pub fn Encoder.add(edit self, reading: Reading) -> List<Message> {
 // Returns the message for the last reading, unless that has been sent already.
 pub fn Encoder.finish(edit self) -> List<Message> {
   claim @sent == old @sent + result and @readings == old @readings and @settings == old @settings
-  claim @has_sent_all()
+  claim @has_sent_all() and @latest() == (old self).latest()
   claim every each in result { is_needed(each, @readings, @settings) }
 
   @end_line(:end)

@@ -29,27 +29,104 @@ pub fn Problem.explain(self) -> Text {
   }
 }
 
-pub type Monitor { encoder: Encoder, schedule: Schedule }
+pub type Monitor {
+  pub readonly encoder: Encoder,
+  pub readonly schedule: Schedule,
+  pub readonly heard: ProofOnly<List<Heard>>,  // The controls that it accepted, as they came.
+}
+  // Each reading was encoded with the tolerance that was then in force.
+  claim every time: Int {
+    if @encoder.readings.get(time) is some(reading) {
+      reading.tolerance == tolerance_in_force(@heard, @schedule.promised, time)
+        and reading.tolerance <= @schedule.promised
+    }
+  }
+  // The schedule is right for the readings to come.
+  claim every time: Int {
+    if is_after(time, @encoder.latest()) {
+      is_current(control_in_force(@heard, time), @schedule.controls, time)
+    }
+  }
+
+// A control, and the time of the latest reading when it came.
+pub data Heard { control: Control, latest: Second? }
+
+pub spec fn tolerance_in_force(heard: [Heard], promised: Tolerance, time: Int) -> Tolerance {
+  control_in_force(heard, time)?.tolerance else promised
+}
+
+// Of the controls that had come and begun by the reading at `time`, the one that began last. If
+// two began together, it's the one that came later.
+pub spec fn control_in_force(heard: [Heard], time: Int) -> Control? {
+  newest = try heard.last()
+  older = control_in_force(heard[..heard.size - 1], time)
+  if time < newest.control.time or not is_after(time, newest.latest) { return older }
+  if older is some(other) and other.time > newest.control.time { older } else { newest.control }
+}
+
+pub spec fn is_after(time: Int, latest: Second?) -> Bool {
+  latest is not some(earlier) or earlier < time
+}
+
+// Whether `current` is the latest of the controls to have begun by `time`.
+spec fn is_current(current: Control?, controls: [Control], time: Int) -> Bool {
+  control = current else return every other in controls { time < other.time }
+  controls.has(control)
+    and control.time <= time
+    and every other in controls { not control.time < other.time <= time }
+}
 
 pub fn Monitor.new(settings: Settings, tolerance: Tolerance) -> Monitor {
-  Monitor { encoder: Encoder(settings), schedule: Schedule(tolerance) }
+  claim result.encoder.settings == settings and result.schedule.promised == tolerance
+  claim result.encoder.sent.is_empty() and result.heard.is_empty()
+
+  Monitor { encoder: Encoder(settings), schedule: Schedule(tolerance), heard: proof_only([]) }
 }
 
 // Returns the messages to send now. After a Problem, the monitor can go on with the next line.
 pub fn Monitor.read_line(edit self, bytes: [u8]) -> List<Message> {
-  text = bytes.utf8() else fail Problem.not_understood
-  match text.split(',').map(field => field.trim()) {
-    ["time", "level"] => []
-    [time, level] => @measure(Point { time: parse_time(time), level: parse_level(level) })
-    [time, "tolerance", tolerance] => {
-      @obey(Control { time: parse_time(time), tolerance: parse_tolerance(tolerance) })
+  claim @encoder.settings == old @encoder.settings and @schedule.promised == old @schedule.promised
+  claim @encoder.sent == if succeeds { old @encoder.sent + result } else { old @encoder.sent }
+
+  // A reading is taken just if it's later than the one before.
+  claim if parse_input(bytes) returns :reading(point)
+      and is_after(point.time, (old @encoder).latest()) {
+    succeeds
+      and @encoder.readings == (old @encoder.readings).with_entry(point.time, @reading_for(point))
+  } else {
+    @encoder.readings == old @encoder.readings and @encoder.sent == old @encoder.sent
+  }
+
+  // A control is accepted just if it keeps the promised tolerance.
+  claim if parse_input(bytes) returns :control(control)
+      and control.tolerance <= @schedule.promised {
+    @heard == old @heard + [Heard { control, latest: @encoder.latest() }]
+      and succeeds == is_after(control.time, @encoder.latest())
+  } else {
+    @heard == old @heard
+  }
+
+  match parse_input(bytes) {
+    :heading => []
+    :reading(point) => @measure(point)
+    :control(control) => {
+      @obey(control)
       []
     }
-    else => fail Problem.not_understood
   }
 }
 
-pub fn Monitor.finish(edit self) -> List<Message> { @encoder.finish() }
+spec fn Monitor.reading_for(self, point: Point) -> Reading {
+  Reading { point, tolerance: tolerance_in_force(@heard, @schedule.promised, point.time) }
+}
+
+pub fn Monitor.finish(edit self) -> List<Message> {
+  claim @encoder.settings == old @encoder.settings and @schedule.promised == old @schedule.promised
+  claim @encoder.sent == old @encoder.sent + result and @encoder.has_sent_all()
+  claim @encoder.readings == old @encoder.readings and @heard == old @heard
+
+  @encoder.finish()
+}
 
 fn Monitor.measure(edit self, point: Point) -> List<Message> {
   reading = Reading { point, tolerance: @schedule.tolerance_at(point.time) }
@@ -59,8 +136,22 @@ fn Monitor.measure(edit self, point: Point) -> List<Message> {
 // A late control is reported, but it still counts for the readings to come.
 fn Monitor.obey(edit self, control: Control) {
   @schedule.add(control) catch _ { fail Problem.too_loose(@schedule.promised) }
+  @heard = proof_only(@heard + [Heard { control, latest: @encoder.latest() }])
   if @encoder.latest() is some(latest) and control.time <= latest {
     fail Problem.late_control(latest)
+  }
+}
+
+type Input = heading | reading(Point) | control(Control)
+
+fn parse_input(bytes: [u8]) -> Input {
+  text = bytes.utf8() else fail Problem.not_understood
+  match text.split(',').map(field => field.trim()) {
+    ["time", "level"] => :heading
+    [time, level] => :reading(Point { time: parse_time(time), level: parse_level(level) })
+    [time, "tolerance", tolerance] =>
+      :control(Control { time: parse_time(time), tolerance: parse_tolerance(tolerance) })
+    else => fail Problem.not_understood
   }
 }
 

@@ -3,6 +3,7 @@
 import ./decoder { Estimate, Period, Span }
 import ./encoder { Encoder, Reading }
 import ./message { Message }
+import ./monitor { Monitor }
 import ./units { Second }
 
 // Whether an estimate is one that the person who took the reading would accept.
@@ -63,6 +64,36 @@ pub proof fn losses_never_mislead(
   } by {
     span_is_faithful(runs, received, span, time)
   }
+}
+
+// Each level that's shown is within the tolerance that the controls had put in force for its
+// reading, and no control makes that looser than the one that the monitor was started with.
+pub proof fn levels_obey_the_controls(
+  stations: [Monitor],
+  received: [Message],
+  whole: Period,
+  time: Second,
+) {
+  require every each in received {
+    any station in stations { station.encoder.sent.has(each) }
+  }
+
+  claim if decoder.decode(received, whole) returns spans {
+    every span in spans {
+      if span.period.first <= time <= span.period.last and span.estimate(time) is some(estimate) {
+        any station in stations {
+          station.encoder.readings.get(time) is some(reading)
+            and (estimate.level - reading.point.level).abs()
+              <= monitor.tolerance_in_force(station.heard, station.schedule.promised, time)
+              <= station.schedule.promised
+        }
+      }
+    }
+  }
+
+  runs = stations.map(station => station.encoder)
+  prove every i, station in stations { identical(runs[i], station.encoder) }
+  losses_never_mislead(runs, received, whole, time)
 }
 
 // Restarts and losses alone never get a log refused.
