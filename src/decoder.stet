@@ -33,9 +33,30 @@ pub type Conflict { pub earlier: Second, pub later: Second }
 
 // The period to report on. An end that isn't given is the furthest that the messages mention.
 pub fn period_of(messages: [Message], from: Second?, until: Second?) -> Period? {
+  claim if result is some(whole) {
+    is_start(whole.first, messages, from) and is_end(whole.last, messages, until)
+  }
+
+  claim if result is none {
+    every first: Second, last: Second {
+      if is_start(first, messages, from) and is_end(last, messages, until) { last < first }
+    }
+  }
+
   first = from else try messages.map(each => each.link.previous() else each.point.time).min()
   last = until else try messages.map(each => each.point.time).max()
   if first <= last { Period { first, last } } else { none }
+}
+
+pub spec fn is_start(time: Int, messages: [Message], from: Second?) -> Bool {
+  if from is some(given) { return time == given }
+  (any each in messages { time == first_mentioned(each) })
+    and every each in messages { time <= first_mentioned(each) }
+}
+
+pub spec fn is_end(time: Int, messages: [Message], until: Second?) -> Bool {
+  if until is some(given) { return time == given }
+  any latest in messages { time == latest.point.time and is_latest(latest, messages) }
 }
 
 // Returns spans that follow one another, and cover the whole period. The messages may be in any

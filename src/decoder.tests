@@ -43,6 +43,15 @@ test "a lost first message is noticed" {
   ]
 }
 
+test "each end of the period has its own default, whatever order the messages are in" {
+  messages = [message_at(20, :gap(10)), message_at(30, :first), message_at(5, :first)]
+  expect period_of(messages, none, none) == Period { first: 5, last: 30 }
+  expect period_of(messages, 30, none) == Period { first: 30, last: 30 }
+  expect period_of(messages, none, 5) == Period { first: 5, last: 5 }
+  expect period_of(messages, 31, none) is none and period_of(messages, none, 4) is none
+  expect period_of([], 5, none) is none and period_of([], none, 5) is none
+}
+
 test "messages that can't be from one monitor are refused" {
   other =
     each(message_at(10, :line(9, 500)), message_at(11, :line(9, 500)), message_at(20, :gap(9)))

@@ -23,7 +23,7 @@ data Encode {
 }
 
 data Decode {
-  from: TimeOption?,   // the first second to report on (by default, that of the first message)
+  from: TimeOption?,   // the first second to report on (by default, the first that's mentioned)
   until: TimeOption?,  // the last second to report on (by default, that of the last message)
   only: Table?,        // print just one of the two tables
 }

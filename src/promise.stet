@@ -137,6 +137,15 @@ pub proof fn no_loss_no_gap(run: Encoder, received: [Message], whole: Period, ti
   }
 }
 
+// The default period leaves out no reading of a finished run whose first and last messages arrived.
+pub proof fn default_period_has_every_reading(run: Encoder, received: [Message], time: Second) {
+  require run.has_sent_all(), run.readings.has(time)
+  require run.sent.first() is some(first) and received.has(first)
+  require run.sent.last() is some(last) and received.has(last)
+
+  claim decoder.period_of(received, none, none) is some(whole) and whole.first <= time <= whole.last
+}
+
 // A monitor that measured up to the end of the report, and whose latest message arrived, is never
 // called silent, however steady the noise was and whatever else was lost.
 pub proof fn steady_noise_is_not_silence(
