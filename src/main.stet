@@ -1,4 +1,4 @@
-// The command line, the input and the output. No other module uses a port.
+// The command line, the input and the output. Apart from report, no other module uses a port.
 must only panic explicitly
 
 import cli
@@ -105,9 +105,9 @@ fn decode(file: cli.File?, options: Decode) -> u8 {
     return complain(exit_cannot_run, "the messages for {times} conflict")
   }
 
-  if options.only != :unobserved { report.write_series(spans, row => Console.print(row)) }
+  if options.only != :unobserved { report.print_series(spans) }
   if options.only is none { Console.print("") }
-  if options.only != :series { report.write_unobserved(spans, row => Console.print(row)) }
+  if options.only != :series { report.print_unobserved(spans) }
   exit_code
 }
 

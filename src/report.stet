@@ -1,29 +1,134 @@
 // The decoder's two tables, as CSV.
-import ./decoder { Estimate, Period, Span }
+part proofs/report
+
+import io
+import ./decoder { Cause, Estimate, Period, Span }
+import ./message { Message }
 import ./units { Second, decibels_text, time_text }
+
+pub data SeriesRow { time: Second, estimate: Estimate? }
+pub data UnobservedRow { period: Period, cause: Cause }
 
 // One row for each observed second. An unobserved period gets one row with no levels, so that a
 // plotting program breaks its line there.
-pub fn write_series(spans: [Span], write: fn(Str)) {
-  write("time,level,low,high")
-  for span in spans {
-    last = if span.known is :unobserved(_) { span.period.first } else { span.period.last }
-    for time in span.period.first..=last { write(series_row(time, span.estimate(time))) }
-  }
+pub spec fn series_rows(spans: [Span]) -> [SeriesRow] {
+  span = spans.last() else return []
+  last = if span.known is :unobserved(_) { span.period.first } else { span.period.last }
+  series_rows(spans[..spans.size - 1]) + rows_up_to(span, last)
 }
 
-fn series_row(time: Second, estimate: Estimate?) -> Text {
-  some(Estimate { level, low, high }) = estimate else return "{time_text(time)},,,"
-  "{time_text(time)},{decibels_text(level)},{decibels_text(low)},{decibels_text(high)}"
+spec fn rows_up_to(span: Span, last: Int) -> [SeriesRow] {
+  decreases last - span.period.first + 1
+
+  claim if span.period.first <= last <= span.period.last {
+    result.size == last - span.period.first + 1
+  }
+
+  claim every i, row in result { row.time == span.period.first + i and is_row_of(span, row) }
+
+  if not span.period.first <= last <= span.period.last { return [] }
+  rows_up_to(span, last - 1) + [SeriesRow { time: last, estimate: span.estimate(last) }]
 }
 
 // One row for each unobserved period, which includes its first and last seconds.
-pub fn write_unobserved(spans: [Span], write: fn(Str)) {
-  write("first,last,seconds,cause")
-  for span in spans {
-    if span.known is :unobserved(cause) {
-      Period { first, last } = span.period
-      write("{time_text(first)},{time_text(last)},{last - first + 1},{cause.name}")
+pub spec fn unobserved_rows(spans: [Span]) -> [UnobservedRow] {
+  span = spans.last() else return []
+  earlier = unobserved_rows(spans[..spans.size - 1])
+  :unobserved(cause) = span.known else return earlier
+  earlier + [UnobservedRow { period: span.period, cause }]
+}
+
+pub spec fn series_table(rows: [SeriesRow]) -> [u8] {
+  row = rows.last() else return "time,level,low,high\n".bytes
+  series_table(rows[..rows.size - 1]) + row.to_line().bytes + ['\n']
+}
+
+pub spec fn unobserved_table(rows: [UnobservedRow]) -> [u8] {
+  row = rows.last() else return "first,last,seconds,cause\n".bytes
+  unobserved_table(rows[..rows.size - 1]) + row.to_line().bytes + ['\n']
+}
+
+// How many rows of the two tables account for a second.
+pub spec fn times_listed(spans: [Span], time: Int) -> Int {
+  series_rows(spans).count(row => row.time == time and row.estimate is not none)
+    + unobserved_rows(spans).count(row => row.period.first <= time <= row.period.last)
+}
+
+// Each second of the period is in just one row of one table, and no other second is in any.
+pub proof fn each_second_is_listed_once(received: [Message], whole: Period, time: Second) {
+  claim if decoder.decode(received, whole) returns spans {
+    times_listed(spans, time) == if whole.first <= time <= whole.last { 1 } else { 0 }
+  }
+
+  if decoder.decode(received, whole) returns spans {
+    listed_once(spans, whole.first, whole.last, time)
+  }
+}
+
+// The series is in order of time, so a row with no levels breaks a plot where it should.
+pub proof fn series_is_in_order(received: [Message], whole: Period) {
+  claim if decoder.decode(received, whole) returns spans { is_rising(series_rows(spans)) }
+
+  if decoder.decode(received, whole) returns spans { series_rises(spans, whole.first, whole.last) }
+}
+
+pub spec fn is_rising(rows: [SeriesRow]) -> Bool {
+  every i in 1..rows.size { rows[i - 1].time < rows[i].time }
+}
+
+// Each row says what a span does, so the promises about spans hold for the tables too.
+pub proof fn rows_match_spans(spans: [Span]) {
+  claim every row in series_rows(spans) {
+    any span in spans { is_row_of(span, row) }
+  }
+
+  claim every row in unobserved_rows(spans) {
+    spans.has(Span { period: row.period, known: :unobserved(row.cause) })
+      and series_rows(spans).has(SeriesRow { time: row.period.first, estimate: none })
+  }
+
+  if spans.size > 0 { rows_match_spans(spans[..spans.size - 1]) }
+}
+
+pub spec fn is_row_of(span: Span, row: SeriesRow) -> Bool {
+  span.period.first <= row.time <= span.period.last and row.estimate == span.estimate(row.time)
+}
+
+pub fn print_series(spans: [Span]) {
+  claim io.printed() == series_table(series_rows(spans))
+
+  Console.print("time,level,low,high")
+  for at, span in spans {
+    invariant io.printed() == series_table(series_rows(spans[..at]))
+
+    last = if span.known is :unobserved(_) { span.period.first } else { span.period.last }
+    for time in span.period.first..last + 1 {
+      invariant io.printed() == series_table(series_rows(spans[..at]) + rows_up_to(span, time - 1))
+
+      Console.print(SeriesRow { time, estimate: span.estimate(time) }.to_line())
     }
   }
+}
+
+pub fn print_unobserved(spans: [Span]) {
+  claim io.printed() == unobserved_table(unobserved_rows(spans))
+
+  Console.print("first,last,seconds,cause")
+  for at, span in spans {
+    invariant io.printed() == unobserved_table(unobserved_rows(spans[..at]))
+
+    if span.known is :unobserved(cause) {
+      Console.print(UnobservedRow { period: span.period, cause }.to_line())
+    }
+  }
+}
+
+fn SeriesRow.to_line(self) -> Text {
+  some(Estimate { level, low, high }) = @estimate else return "{time_text(@time)},,,"
+  "{time_text(@time)},{decibels_text(level)},{decibels_text(low)},{decibels_text(high)}"
+}
+
+fn UnobservedRow.to_line(self) -> Text {
+  Period { first, last } = @period
+  "{time_text(first)},{time_text(last)},{last - first + 1},{@cause.name}"
 }
