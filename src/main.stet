@@ -67,14 +67,39 @@ fn complain(exit_code: u8, problem: Str) -> u8 {
   io.report(exit_code, "noise: {system.unquoted_line(problem)}")
 }
 
+spec fn lines_of(messages: [Message]) -> [u8] {
+  last = messages.last() else return []
+  lines_of(messages[..messages.size - 1]) + last.to_line().bytes + ['\n']
+}
+
 fn transmit(messages: [Message]) {
+  claim io.printed() == lines_of(messages)
+
   for each in messages { Console.print(each.to_line()) }
 }
 
 fn encode(file: cli.File?, options: Encode) -> u8 {
+  claim before Monitor.read_line(station, _) { follows_options(station, options) }
+
+  // It transmits what the monitor returns, and nothing else.
+  claim after Monitor.read_line(_, _) returned messages { transmit(messages) called }
+  claim after Monitor.finish(_) returned messages { transmit(messages) called }
+  claim before transmit(messages) {
+    (last Monitor.read_line returned latest and latest == messages)
+      or (last Monitor.finish returned final and final == messages)
+  }
+
+  claim never uses Console except [transmit]
+
+  // It finishes even if the input breaks off. Doing so any sooner would waste a message.
+  claim Monitor.finish called
+  claim before Monitor.read_line(_, _) { not Monitor.finish called }
+
   settings = Settings { threshold: options.threshold.units, heartbeat: options.heartbeat.seconds() }
   var station = Monitor(settings, options.tolerance.units)
   exit_code = read_lines(file, line => {
+    invariant follows_options(station, options)
+
     transmit(station.read_line(line) catch problem { return problem.explain() })
     none
   })
@@ -83,7 +108,36 @@ fn encode(file: cli.File?, options: Encode) -> u8 {
   exit_code
 }
 
+spec fn follows_options(station: Monitor, options: Encode) -> Bool {
+  station.schedule.promised == options.tolerance.units
+    and station.encoder.settings.threshold == options.threshold.units
+    and station.encoder.settings.heartbeat == options.heartbeat.seconds()
+}
+
+spec fn tables_of(spans: [decoder.Span], only: Table?) -> [u8] {
+  series = report.series_table(report.series_rows(spans))
+  unobserved = report.unobserved_table(report.unobserved_rows(spans))
+  match only {
+    none => series + ['\n'] + unobserved
+    some(:series) => series
+    some(:unobserved) => unobserved
+  }
+}
+
 fn decode(file: cli.File?, options: Decode) -> u8 {
+  claim if result == exit_cannot_run {
+    Console.print never called
+  } else {
+    any decoder.decode(_, _) returned spans { io.printed() == tables_of(spans, options.only) }
+  }
+
+  claim before decoder.decode(received, whole) {
+    decoder.period_of(received, options.from?.seconds(), options.until?.seconds()) == whole
+  }
+
+  // It decodes all of the messages that it could read, and no others.
+  claim before decoder.decode(received, _) { are_all_parsed(received) }
+
   var messages = List<Message>()
   exit_code = read_lines(file, line => {
     messages.push(message.parse(line) else return "the message is damaged, and counts as lost")
@@ -109,6 +163,13 @@ fn decode(file: cli.File?, options: Decode) -> u8 {
   if options.only is none { Console.print("") }
   if options.only != :series { report.print_unobserved(spans) }
   exit_code
+}
+
+spec fn are_all_parsed(messages: [Message]) -> Bool {
+  (every message.parse(_) returned parsed { parsed is not some(each) or messages.has(each) })
+    and every each in messages {
+      any message.parse(_) returned parsed { parsed == each }
+    }
 }
 
 fn main() -> u8 {
