@@ -225,3 +225,46 @@ test "a line doesn't start from another run's point for the same second" with sc
       == CommandResult { stdout: "{series_heading}{series}\n{unobserved_heading}{unobserved}" }
   })
 }
+
+test "a log with restarts, and a loss next to one, gives each period its cause" with scenarios {
+  with_tool(() => {
+    first = run_command("encode", input: ripple(2, 5) + ripple(8, 10)).stdout
+    second = run_command("encode", input: ripple(14, 18)).stdout
+    third = run_command("encode --heartbeat 10s", input: ripple(20, 25)).stdout
+    log = "{third.lines()[1]}\n{first}{second}"
+    expect unobserved_rows(log, "--from 2027-01-07T22:00:00Z --until 2027-01-07T22:00:35Z")
+      == rows([
+        "00:00Z,2027-01-07T22:00:01Z,2,unheard",
+        "00:06Z,2027-01-07T22:00:07Z,2,unmeasured",
+        "00:11Z,2027-01-07T22:00:13Z,3,restart",
+        "00:19Z,2027-01-07T22:00:24Z,6,lost",
+        "00:26Z,2027-01-07T22:00:35Z,10,silent",
+      ])
+  })
+}
+
+test "a report can reach the first and last seconds that can be written" with scenarios {
+  with_tool(() => {
+    input = "0000-01-01T00:00:00Z,-999.9\n9999-12-31T23:59:59Z,999.9\n"
+    sent = run_command("encode", input: input).stdout
+    stdout = """
+      time,level,low,high
+      0000-01-01T00:00:00Z,-999.9,-999.9,-999.9
+      0000-01-01T00:00:01Z,,,
+      9999-12-31T23:59:59Z,999.9,999.9,999.9
+
+      first,last,seconds,cause
+      0000-01-01T00:00:01Z,9999-12-31T23:59:58Z,315569519998,unmeasured
+
+      """
+    expect run_command("decode", input: sent) == CommandResult { stdout }
+  })
+}
+
+test "by default, a reading is loud from 85.1" with scenarios {
+  with_tool(() => {
+    input = rows(["00:00Z,84.0", "00:01Z,85.0", "00:02Z,85.1"])
+    expect bodies(run_command("encode", input: input).stdout)
+      == rows(["00:00Z,84.0,start,first,1.0,300", "00:02Z,85.1,loud,line:2:84.0,1.0,300"])
+  })
+}
