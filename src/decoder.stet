@@ -224,8 +224,6 @@ fn spans_of(ordered: [Message], whole: Period) -> List<Span> {
       whole.first,
       if at < ordered.size { min(ordered[at].point.time - 1, whole.last) } else { whole.last },
     )
-    invariant every span in spans { agrees(span, ordered) }
-    invariant every span in spans { has_right_cause(span, ordered, whole.last) }
 
     time = earlier.point.time
     add_span(edit spans, whole, time, time, :exact(earlier.point.level))

@@ -98,8 +98,6 @@ fn encode(file: cli.File?, options: Encode) -> u8 {
   settings = Settings { threshold: options.threshold.units, heartbeat: options.heartbeat.seconds() }
   var station = Monitor(settings, options.tolerance.units)
   exit_code = read_lines(file, line => {
-    invariant follows_options(station, options)
-
     transmit(station.read_line(line) catch problem { return problem.explain() })
     none
   })

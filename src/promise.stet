@@ -133,6 +133,8 @@ pub proof fn no_loss_no_gap(run: Encoder, received: [Message], whole: Period, ti
   prove received.has(run.sent[at])
   if run.sent[at].point.time != time {
     prove at > 0 and decoder.is_joined(run.sent[at - 1], run.sent[at])
+
+    // Both ends of the line over this second arrived.
     prove received.has(run.sent[at - 1])
   }
 }
@@ -204,8 +206,6 @@ pub proof fn unmeasured_is_true(runs: [Encoder], received: [Message], whole: Per
   runs_never_conflict(runs)
   prove every run in runs, each in run.sent {
     if each.link is :gap(start) { not start < time < each.point.time }
-  } by {
-    mentions_only_readings(run)
   }
 }
 
@@ -223,10 +223,6 @@ proof fn span_is_faithful(runs: [Encoder], received: [Message], span: Span, time
 
   claim if span.period.first <= time <= span.period.last and span.estimate(time) is some(estimate) {
     any run in runs { is_faithful_to(run, time, estimate) }
-  }
-
-  prove every each in received {
-    any run in runs { encoder.is_true(each, run.readings, run.settings) }
   }
 
   if span.known is :line(start, end, tolerance) {

@@ -9,7 +9,6 @@ proof fn listed_once(spans: [Span], first: Int, last: Int, time: Int) {
 
   if spans.last() is some(span) {
     listed_once(spans[..spans.size - 1], first, span.period.first - 1, time)
-    span_lists_once(span, span.period.first, time)
     span_lists_once(span, span.period.last, time)
   }
 }
