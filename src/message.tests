@@ -34,6 +34,7 @@ test "a right checksum doesn't excuse a wrong field" {
     "1970-01-01T00:01:00Z,55.3,turn,line:-1,1.0,300",
     "1970-01-01T00:01:00Z,55.3,turn,gap:999999999999,1.0,300",
     "1970-01-01T00:01:00Z,55.3,turn,curve:9,1.0,300",
+    "1970-01-01T00:01:00Z,55.3,turn,line,1.0,300",
     "1970-01-01T00:01:00Z,55.3,turn,line:9:,1.0,300",
     "1970-01-01T00:01:00Z,55.3,turn,line:9:54.05,1.0,300",
     "1970-01-01T00:01:00Z,55.3,turn,gap:9:54.0,1.0,300",

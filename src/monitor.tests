@@ -48,3 +48,9 @@ test "a monitor gives each reading the tolerance that a plain list of controls w
 
   expect sent + station.finish() == encode_all(readings, usual)
 }
+
+test "a line that isn't UTF-8 doesn't stop the monitor" {
+  var station = Monitor(usual, promised)
+  expect station.read_line([0xff, ',', '1']) fails :not_understood
+  expect station.read_line("1970-01-01T00:00:00Z,1.0").size == 1
+}
