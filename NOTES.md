@@ -24,6 +24,7 @@
 - A reading that equals the threshold isn't loud. A line also ends early if it would rise above the threshold at a quiet reading.
 - A bad line of input is reported and skipped, so that it can't take a monitor off the air. So is a reading that isn't later than the one before.
 - Blank lines, spaces around a reading's fields and the heading `time,level` are ignored.
-- Of two controls for the same second, the one that comes later wins. A control for a second that has already been read is reported as late, and counts from the next reading.
+- Of two controls for the same second, the one that comes later wins. A control for a second that has already been read is reported as late, and counts from the next reading, unless one with a later time has begun.
 - Signs of life are driven by the readings. A monitor whose meter has stopped looks `silent` until it measures again, and that period then shows as `unmeasured`.
+- If a new run's first message is lost, the whole period since the old run's last message is `lost`, and not `restart`. So is the period before a line that names another level than the message at its start has.
 - Messages don't name their monitor. Two different messages for one second, or a link that skips over another message, are a conflict, and nothing is decoded.

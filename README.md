@@ -56,7 +56,7 @@ The reading was from `low` to `high`. An unobserved period has one row with no l
 |-|-|
 | `lost` | At least one message was sent and didn't arrive, or arrived damaged. |
 | `unmeasured` | The monitor says that it had no readings. |
-| `restart` | The next message is from a new run of the encoder. |
+| `restart` | The next message is the first of a new run of the encoder. The old run's last messages may have been lost. |
 | `unheard` | It's before anything that the messages mention. |
 | `pending` | It's after the last message, but no sign of life is due yet. The noise may just be steady. |
 | `silent` | A sign of life is overdue, or there are no messages at all. |
@@ -67,20 +67,35 @@ The encoder's memory doesn't grow with the readings, and it takes about 6 second
 
 ## What's proved
 
-These hold for all readings and settings, from the readings that the encoder accepts to the levels that the decoder works out. src/promise.stet states the main ones.
+The proofs start from what the parsers return, and stop where a message or a row is turned into text. They hold for all readings and settings. src/promise.stet states the main ones.
 
-- Whichever messages of one run of the encoder are lost, repeated or reordered, decoding succeeds. Each level that it shows is within that reading's tolerance, and its bounds hold the reading and are at most twice the tolerance apart.
-- If the encoder finishes and no message is lost, every measured second of the period has a level.
-- A reading above the threshold is sent at once. If it's shown, it's exact, and no other level is shown above the threshold.
-- No line is drawn across a missing message.
-- Each second of the period either has a level or is unobserved, and just once.
+**Encoding**
+- Every reading that's later than the one before is taken, with the tolerance then in force. That's the tolerance of the control that began last, among those that had come by then, or else `--tolerance`. It's never looser than `--tolerance`.
+- A reading above the threshold is sent at once.
 - After each reading, the last point sent is less than a heartbeat old.
-- The schedule gives the tolerance of the latest control that has begun, and never one looser than `--tolerance`.
-- No index, sum or range check in this program's own code can fail, apart from the count of input lines.
+- No message is wasted: the reason that each one gives is true, and a run sends no second twice. That doesn't make them the fewest possible, since a line ends at the first reading that it can't reach.
+- `noise encode` gives the monitor the options' values, prints the messages that it returns and no others, and finishes it after the last line.
+
+**Decoding** a log with any restarts, and with any messages lost, repeated or reordered. If it isn't refused as a conflict:
+- Each level is within the tolerance in force of a reading that was taken at that second. Its bounds hold that reading, and are at most twice the tolerance apart.
+- A loud reading that's shown is exact, and no other level is shown above the threshold.
+- If none of a run's messages is lost, every second of the period that it measured has a level. If the run was cut off, that holds as far as its last message.
+- Each unobserved period has the cause that the table above gives it. Once a sign of life is overdue, all the time since the latest message is `silent`. Nothing is `lost` if every message arrived, and a log of one run has no `restart`.
+- Each second of the period is printed just once: with a level in the series, or in an unobserved period. No other second is printed. The series is in order, and has an empty row where each unobserved period begins.
+- By default, the period is from the first second that a message mentions to the latest message. That takes in every reading of a finished run whose first and last messages arrived.
+- `noise decode` uses every message that it could read, and prints just the tables that were asked for.
+
+**If no restart repeats a second or turns the clock back,** then also:
+- The log is never refused as a conflict.
+- No line is drawn across a missing message of any run.
+- Steady noise isn't taken for silence. A monitor that measured up to the end of the report, and whose latest message arrived, is never `silent`.
+- No reading was taken in a period that's `unmeasured`.
+
+No index, sum or range check in this program's own code can fail, apart from the count of input lines.
 
 ## What's only tested
 
-- Reading and writing text: the options, readings, controls, messages, checksums and tables. That includes giving each reading its tolerance from the schedule.
-- That no message is wasted. The encoder is compared with a slow model.
-- Which cause an unobserved period gets, the default period, and decoding across a restart.
-- That the built program prints a message without waiting for more input.
+- Reading and writing text: the options, splitting the input into lines, readings, controls, messages, checksums, and the text of each row.
+- Error messages and exit codes.
+- That the built program prints each message just once, and without waiting for more input.
+- That an older encoder's messages are read and joined. The promises about readings don't cover them, and their lines can start from the wrong level if a restart repeats a second and a message for it is lost.
