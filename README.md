@@ -83,7 +83,7 @@ The proofs start from what the parsers return, and stop where a message or a row
 - Each unobserved period has the cause that the table above gives it. Once a sign of life is overdue, all the time since the latest message is `silent`. Nothing is `lost` if every message arrived, and a log of one run has no `restart`.
 - Each second of the period is printed just once: with a level in the series, or in an unobserved period. No other second is printed. The series is in order, and has an empty row where each unobserved period begins.
 - By default, the period is from the first second that a message mentions to the latest message. That takes in every reading of a finished run whose first and last messages arrived.
-- `noise decode` uses every message that it could read, and prints just the tables that were asked for.
+- `noise decode` uses every message that it could read, and prints just the tables that were asked for, unless the input is unreadable or the period is empty.
 
 **If no restart repeats a second or turns the clock back,** then also:
 - The log is never refused as a conflict.

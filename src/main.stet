@@ -129,6 +129,14 @@ fn decode(file: cli.File?, options: Decode) -> u8 {
     any decoder.decode(_, _) returned spans { io.printed() == tables_of(spans, options.only) }
   }
 
+  // It only refuses for unreadable input, an empty period or a conflict.
+  claim if result == exit_cannot_run {
+    io.reader_or_stdin failed _
+      or io.Reader.each_line failed _
+      or decoder.period_of returned none
+      or decoder.decode failed _
+  }
+
   claim before decoder.decode(received, whole) {
     decoder.period_of(received, options.from?.seconds(), options.until?.seconds()) == whole
   }
