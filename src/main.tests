@@ -268,3 +268,14 @@ test "by default, a reading is loud from 85.1" with scenarios {
       == rows(["00:00Z,84.0,start,first,1.0,300", "00:02Z,85.1,loud,line:2:84.0,1.0,300"])
   })
 }
+
+test "a level that the input breaks off in is reported, and isn't sent" with scenarios {
+  with_tool(() => {
+    input = rows(["00:00Z,60.0", "00:01Z,88.1"]).trim_suffix("8.1\n")
+    encoded = run_command("encode", input: input)
+    expect bodies(encoded.stdout) == rows(["00:00Z,60.0,start,first,1.0,300"])
+    expect encoded.exit_code == 1
+    expect encoded.stderr
+      == "noise: line 2: the line has no ending, so its level may be cut short\n"
+  })
+}
