@@ -279,3 +279,40 @@ test "a level that the input breaks off in is reported, and isn't sent" with sce
       == "noise: line 2: the line has no ending, so its level may be cut short\n"
   })
 }
+
+// Ways that a meter or a spreadsheet writes a level.
+type Spelling = tenths | shortest | padded | scientific
+
+fn spell(level: units.Level, spelling: Spelling) -> Text {
+  text = units.decibels_text(level)
+  match spelling {
+    :tenths => text
+    :shortest => text.trim_suffix(".0")
+    :padded => " {text}0 "
+    :scientific => {
+      digits = "{level.abs()}"
+      sign = if level < 0 { "-" } else { "+" }
+      "{sign}{digits[..1]}.{digits[1..]}0E{digits.size - 2}"
+    }
+  }
+}
+
+test "wherever the input breaks off, the last reading is sent as it was measured, or reported" (
+  level: units.Level,
+  spelling: Spelling,
+  has_cr: Bool,
+) with scenarios {
+  line = "2027-01-07T22:00:00Z,{spell(level, spelling)}{if has_cr { "\r" } else { "" }}\n"
+  measured = rows(["00:00Z,{units.decibels_text(level)},start,first,1.0,300"])
+  with_tool(() => {
+    for size in 1..=line.size {
+      encoded = run_command("encode", input: line.bytes[..size])
+      if encoded.exit_code == 0 or size == line.size {
+        expect bodies(encoded.stdout) == measured and encoded.stderr == ""
+      } else {
+        expect encoded.exit_code == 1 and encoded.stdout == ""
+        expect encoded.stderr.starts_with("noise: line 1: ")
+      }
+    }
+  })
+}
