@@ -3,6 +3,7 @@
 ## Open questions about the spec
 - **May a line's message be about five bytes longer?** Taken as yes. It names the level that the line starts from, since rule 3 can't hold without that when a restart repeats a second. Update decoders before monitors, because an older decoder calls these messages damaged. An older encoder's lines are still joined by time alone.
 - **What if the readings skip a second?** No line is drawn over it, and it's listed as unobserved. The readings on both sides are sent, so a meter that often skips costs many messages.
+- **Does the last reading need a line ending?** Only if it could have been cut short. Without one, a level that's written like `88.1`, with at least two digits before the point, is taken. Any other, such as `88` or `8.8`, is reported and skipped. That can't catch a cut just before the exponent of `881.0e-1`. Always asking for an ending would, but it would cost many good files their last reading.
 - **May a control message loosen the tolerance?** Only back to the one that the encoder was started with, which stays a promise. A looser one is refused.
 - **Does a change of tolerance count as a reason to send?** Yes. It ends the current line, so that each line has one tolerance, and a lost message can't leave the decoder with the wrong one.
 - **When does a report end?** At the last message received, unless `--until` says otherwise. The decoder doesn't read the clock, so it only judges silence after the last message when it's given `--until`.
@@ -23,7 +24,7 @@
 - Every point is a real reading, so its bounds have no width.
 - A reading that equals the threshold isn't loud. A line also ends early if it would rise above the threshold at a quiet reading.
 - A bad line of input is reported and skipped, so that it can't take a monitor off the air. So is a reading that isn't later than the one before.
-- Blank lines, spaces around a reading's fields and the heading `time,level` are ignored.
+- Blank lines, a byte-order mark at the start of any line, spaces around a reading's fields and the heading `time,level` are ignored.
 - Of two controls for the same second, the one that comes later wins. A control for a second that has already been read is reported as late, and counts from the next reading, unless one with a later time has begun.
 - Signs of life are driven by the readings. A monitor whose meter has stopped looks `silent` until it measures again, and that period then shows as `unmeasured`.
 - If a new run's first message is lost, the whole period since the old run's last message is `lost`, and not `restart`. So is the period before a line that names another level than the message at its start has.

@@ -46,17 +46,26 @@ type HeartbeatOption = Duration
 const exit_bad_input = 1
 const exit_cannot_run = 2
 
-// Passes on each line that isn't blank. `handle` returns what's wrong with it, if anything. That's
-// reported and the rest are still read, since one bad line mustn't take a monitor off the air.
-// Returns the exit code.
-fn read_lines(file: cli.File?, handle: fn([u8]) -> Text?) -> u8 {
+const byte_order_mark = "\u{feff}"
+
+// Passes on each line that isn't blank, and whether it has a line ending. `handle` returns what's
+// wrong with it, if anything. That's reported and the rest are still read, since one bad line
+// mustn't take a monitor off the air. Returns the exit code.
+fn read_lines(file: cli.File?, handle: fn([u8], Bool) -> Text?) -> u8 {
   var line_number = 0, exit_code: u8 = 0
-  io.reader_or_stdin(file?.path()).each_line(line => {
-    line_number += 1
-    if not line.trim().is_empty() and handle(line.trim()) is some(problem) {
-      exit_code = complain(exit_bad_input, "line {line_number}: {problem}")
+  {
+    var input = io.reader_or_stdin(file?.path())
+    loop {
+      start = input.position()
+      bytes = input.read_until('\n') else break
+      has_ending = input.position() - start > bytes.size
+      line = (bytes.strip_prefix(byte_order_mark) else bytes[..]).trim()
+      line_number += 1
+      if not line.is_empty() and handle(line, has_ending) is some(problem) {
+        exit_code = complain(exit_bad_input, "line {line_number}: {problem}")
+      }
     }
-  }) catch e {
+  } catch e {
     return complain(exit_cannot_run, "{e}")
   }
 
@@ -79,10 +88,10 @@ fn transmit(messages: [Message]) {
 }
 
 fn encode(file: cli.File?, options: Encode) -> u8 {
-  claim before Monitor.read_line(station, _) { follows_options(station, options) }
+  claim before Monitor.read_line(station, _, _) { follows_options(station, options) }
 
   // It transmits what the monitor returns, and nothing else.
-  claim after Monitor.read_line(_, _) returned messages { transmit(messages) called }
+  claim after Monitor.read_line(_, _, _) returned messages { transmit(messages) called }
   claim after Monitor.finish(_) returned messages { transmit(messages) called }
   claim before transmit(messages) {
     (last Monitor.read_line returned latest and latest == messages)
@@ -93,12 +102,12 @@ fn encode(file: cli.File?, options: Encode) -> u8 {
 
   // It finishes even if the input breaks off. Doing so any sooner would waste a message.
   claim Monitor.finish called
-  claim before Monitor.read_line(_, _) { not Monitor.finish called }
+  claim before Monitor.read_line(_, _, _) { not Monitor.finish called }
 
   settings = Settings { threshold: options.threshold.units, heartbeat: options.heartbeat.seconds() }
   var station = Monitor(settings, options.tolerance.units)
-  exit_code = read_lines(file, line => {
-    transmit(station.read_line(line) catch problem { return problem.explain() })
+  exit_code = read_lines(file, (line, has_ending) => {
+    transmit(station.read_line(line, has_ending) catch problem { return problem.explain() })
     none
   })
 
@@ -132,7 +141,7 @@ fn decode(file: cli.File?, options: Decode) -> u8 {
   // It only refuses for unreadable input, an empty period or a conflict.
   claim if result == exit_cannot_run {
     io.reader_or_stdin failed _
-      or io.Reader.each_line failed _
+      or io.Reader.read_until failed _
       or decoder.period_of returned none
       or decoder.decode failed _
   }
@@ -144,8 +153,9 @@ fn decode(file: cli.File?, options: Decode) -> u8 {
   // It decodes all of the messages that it could read, and no others.
   claim before decoder.decode(received, _) { are_all_parsed(received) }
 
+  // A message needs no line ending, since its checksum shows whether it's whole.
   var messages = List<Message>()
-  exit_code = read_lines(file, line => {
+  exit_code = read_lines(file, (line, _) => {
     messages.push(message.parse(line) else return "the message is damaged, and counts as lost")
     none
   })

@@ -316,3 +316,19 @@ test "wherever the input breaks off, the last reading is sent as it was measured
     }
   })
 }
+
+test "a last line that's plainly whole needs no ending" with scenarios {
+  last = each("00:01Z,88.1", "00:01Z,-10.0", "00:01Z, 101.50", "00:01Z,tolerance,1")
+  with_tool(() => {
+    input = rows(["00:00Z,60", last])
+    encoded = run_command("encode", input: input.trim_end())
+    expect encoded.exit_code == 0 and encoded == run_command("encode", input: input)
+  })
+}
+
+test "a byte-order mark is ignored, even where two files were joined" with scenarios {
+  with_tool(() => {
+    joined = "\u{feff}time,level\r\n{ripple(0, 3)}\u{feff}{ripple(4, 6)}"
+    expect run_command("encode", input: joined) == run_command("encode", input: ripple(0, 6))
+  })
+}

@@ -10,6 +10,7 @@ pub type Problem =
   | not_understood
   | bad_time
   | bad_level
+  | cut_short
   | bad_tolerance
   | out_of_order(latest: Second)
   | too_loose(promised: Tolerance)
@@ -20,6 +21,7 @@ pub fn Problem.explain(self) -> Text {
     :not_understood => "expected TIME,LEVEL or TIME,tolerance,DB"
     :bad_time => "expected a time in whole seconds, such as 2027-01-07T22:00:00Z"
     :bad_level => "expected a level in whole tenths of a decibel, from -999.9 to 999.9"
+    :cut_short => "the line has no ending, so its level may be cut short"
     :bad_tolerance => "expected a tolerance in whole tenths of a decibel, from 0 to 999.9"
     :out_of_order(latest) => "the reading isn't later than the one at {units.time_text(latest)}"
     :too_loose(promised) =>
@@ -84,12 +86,12 @@ pub fn Monitor.new(settings: Settings, tolerance: Tolerance) -> Monitor {
 }
 
 // Returns the messages to send now. After a Problem, the monitor can go on with the next line.
-pub fn Monitor.read_line(edit self, bytes: [u8]) -> List<Message> {
+pub fn Monitor.read_line(edit self, bytes: [u8], has_ending: Bool = true) -> List<Message> {
   claim @encoder.settings == old @encoder.settings and @schedule.promised == old @schedule.promised
   claim @encoder.sent == if succeeds { old @encoder.sent + result } else { old @encoder.sent }
 
   // A reading is taken just if it's later than the one before.
-  claim if parse_input(bytes) returns :reading(point)
+  claim if parse_input(bytes, has_ending) returns :reading(point)
       and is_after(point.time, (old @encoder).latest()) {
     succeeds
       and @encoder.readings == (old @encoder.readings).with_entry(point.time, @reading_for(point))
@@ -98,7 +100,7 @@ pub fn Monitor.read_line(edit self, bytes: [u8]) -> List<Message> {
   }
 
   // A control is accepted just if it keeps the promised tolerance.
-  claim if parse_input(bytes) returns :control(control)
+  claim if parse_input(bytes, has_ending) returns :control(control)
       and control.tolerance <= @schedule.promised {
     @heard == old @heard + [Heard { control, latest: @encoder.latest() }]
       and succeeds == is_after(control.time, @encoder.latest())
@@ -106,7 +108,7 @@ pub fn Monitor.read_line(edit self, bytes: [u8]) -> List<Message> {
     @heard == old @heard
   }
 
-  match parse_input(bytes) {
+  match parse_input(bytes, has_ending) {
     :heading => []
     :reading(point) => @measure(point)
     :control(control) => {
@@ -144,11 +146,15 @@ fn Monitor.obey(edit self, control: Control) {
 
 type Input = heading | reading(Point) | control(Control)
 
-fn parse_input(bytes: [u8]) -> Input {
+fn parse_input(bytes: [u8], has_ending: Bool) -> Input {
   text = bytes.utf8() else fail Problem.not_understood
   match text.split(',').map(field => field.trim()) {
     ["time", "level"] => :heading
-    [time, level] => :reading(Point { time: parse_time(time), level: parse_level(level) })
+    [time, level] => {
+      point = Point { time: parse_time(time), level: parse_level(level) }
+      if not has_ending and not units.is_written_in_full(level) { fail Problem.cut_short }
+      :reading(point)
+    }
     [time, "tolerance", tolerance] =>
       :control(Control { time: parse_time(time), tolerance: parse_tolerance(tolerance) })
     else => fail Problem.not_understood

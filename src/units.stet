@@ -32,6 +32,13 @@ pub fn time_text(second: Second) -> Text { "{time.Timestamp.of(Moment.from_secon
 
 pub fn parse_level(text: Str) -> Level? { Level.of((try Decibels.read(text)).units) }
 
+// Whether a level is written like 88.1, and so isn't just the start of another one. 88 could be the
+// start of 88.1, and 8.8 of 8.81e1.
+pub fn is_written_in_full(level: Str) -> Bool {
+  (whole, some(fraction)) = level.cut('.') else return false
+  whole.bytes.count(byte => byte.is_digit()) >= 2 and fraction.parse_digits(10) is not none
+}
+
 pub fn parse_tolerance(text: Str) -> Tolerance? { Tolerance.of((try Decibels.read(text)).units) }
 
 pub fn decibels_text(tenths: Int) -> Text { Decibels.units(tenths).text() }
