@@ -332,3 +332,26 @@ test "a byte-order mark is ignored, even where two files were joined" with scena
     expect run_command("encode", input: joined) == run_command("encode", input: ripple(0, 6))
   })
 }
+
+test "a leap second doesn't take the place of the second after it" with scenarios {
+  input = """
+    2016-12-31T23:59:59Z,60.0
+    2016-12-31T23:59:60Z,60.0
+    2017-01-01T00:00:00Z,99.0
+    2017-01-01T00:00:01Z,60.0
+
+    """
+  series = """
+    time,level,low,high
+    2016-12-31T23:59:59Z,60.0,60.0,60.0
+    2017-01-01T00:00:00Z,99.0,99.0,99.0
+    2017-01-01T00:00:01Z,60.0,60.0,60.0
+
+    """
+  with_tool(() => {
+    encoded = run_command("encode", input: input)
+    expect run_command("decode --only series", input: encoded.stdout).stdout == series
+    expect encoded.exit_code == 1
+    expect encoded.stderr == "noise: line 2: the series has no place for a leap second\n"
+  })
+}
