@@ -1,3 +1,4 @@
+import time as calendar
 import ./streets { SmallLevel, SmallTolerance, encode_all }
 
 // Each line is dated from the latest reading, so that late controls and ties are common.
@@ -53,4 +54,26 @@ test "a line that isn't UTF-8 doesn't stop the monitor" {
   var station = Monitor(usual, promised)
   expect station.read_line([0xff, ',', '1']) fails :not_understood
   expect station.read_line("1970-01-01T00:00:00Z,1.0").size == 1
+}
+
+type Year = Int where 1 <= it <= 9998
+
+test "a reading is only ever sent for the second that it names" (
+  year: Year,
+  offset: calendar.Offset,
+) {
+  // Leap seconds come at the end of the first two of these minutes.
+  utc = "{year.zero_pad(4)}-{each("06-30T23:59", "12-31T23:59", "02-28T12:00")}:00Z"
+  local = calendar.Timestamp.parse(utc).format_with_offset(offset)
+  for second in 0..=60 {
+    written = "{local[..17]}{second.zero_pad(2)}{local[19..]}"
+    var station = Monitor(usual, promised)
+    sent = station.read_line("{written},60.0") catch _ {
+      expect second == 60
+      continue
+    }
+
+    moment = Moment.from_seconds(sent[0].point.time)
+    expect calendar.Timestamp.of(moment).format_with_offset(offset) == written
+  }
 }
