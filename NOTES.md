@@ -18,7 +18,7 @@
 6. No message is wasted: each one is needed by the line, a loud reading, a sign of life, a change of tolerance, or the start or end of a run of readings.
 
 ## Other rules
-- Times are whole seconds, and are printed in UTC. A leap second counts as the second after it, so the reading that follows is refused as a repeat.
+- Times are whole seconds, and are printed in UTC. A reading in a leap second is reported and skipped, even if it's loud, since the series has no row for it. In a control or an option, a leap second means the second after it.
 - Levels run from -999.9 to 999.9 dB. A finer level than a tenth is refused, and not rounded.
 - A line's level is rounded to the nearest tenth, with a half rounding up, and the tolerance applies to the rounded level.
 - Every point is a real reading, so its bounds have no width.

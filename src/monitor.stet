@@ -9,6 +9,7 @@ import ./units { Level, Second, Tolerance }
 pub type Problem =
   | not_understood
   | bad_time
+  | leap_second
   | bad_level
   | cut_short
   | bad_tolerance
@@ -20,6 +21,7 @@ pub fn Problem.explain(self) -> Text {
   match self {
     :not_understood => "expected TIME,LEVEL or TIME,tolerance,DB"
     :bad_time => "expected a time in whole seconds, such as 2027-01-07T22:00:00Z"
+    :leap_second => "the series has no place for a leap second"
     :bad_level => "expected a level in whole tenths of a decibel, from -999.9 to 999.9"
     :cut_short => "the line has no ending, so its level may be cut short"
     :bad_tolerance => "expected a tolerance in whole tenths of a decibel, from 0 to 999.9"
@@ -152,6 +154,7 @@ fn parse_input(bytes: [u8], has_ending: Bool) -> Input {
     ["time", "level"] => :heading
     [time, level] => {
       point = Point { time: parse_time(time), level: parse_level(level) }
+      if units.is_leap_second(time) { fail Problem.leap_second }
       if not has_ending and not units.is_written_in_full(level) { fail Problem.cut_short }
       :reading(point)
     }

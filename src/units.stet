@@ -20,7 +20,10 @@ pub type Bound = Int where -19_998 <= it <= 19_998
 
 pub type Decibels = Decimal(1)
 
+// A leap second has no Second of its own, so it's read as the one after it.
 pub fn parse_time(text: Str) -> Second? { to_second(try time.parse(text)) }
+
+pub fn is_leap_second(text: Str) -> Bool { text.split(':').get(2)?.starts_with("60") else false }
 
 // Returns none for a moment that isn't on a whole second.
 pub fn to_second(moment: Moment) -> Second? {
