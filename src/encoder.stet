@@ -182,7 +182,7 @@ pub fn Encoder.add(edit self, reading: Reading) -> List<Message> {
 
   // No message is wasted.
   claim if succeeds {
-    every each in result { is_needed(each, @readings, @settings) }
+    every each in result { @needs_mid_run(each) }
   }
 
   if @latest() is some(latest) and reading.point.time <= latest { fail OutOfOrder { latest } }
@@ -196,6 +196,13 @@ pub fn Encoder.add(edit self, reading: Reading) -> List<Message> {
   }
 
   messages
+}
+
+// Whether a message is needed while more readings may come. The latest reading has none after it
+// yet, so it only counts as an `end` once a later one shows that a second was skipped.
+pub spec fn Encoder.needs_mid_run(self, sent: Message) -> Bool {
+  is_needed(sent, @readings, @settings)
+    and (sent.reason != :end or @latest() is some(latest) and sent.point.time < latest)
 }
 
 // Returns the message for the last reading, unless that has been sent already.

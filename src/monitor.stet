@@ -92,6 +92,11 @@ pub fn Monitor.read_line(edit self, bytes: [u8], has_ending: Bool = true) -> Lis
   claim @encoder.settings == old @encoder.settings and @schedule.promised == old @schedule.promised
   claim @encoder.sent == if succeeds { old @encoder.sent + result } else { old @encoder.sent }
 
+  // No message is wasted.
+  claim if succeeds {
+    every each in result { @encoder.needs_mid_run(each) }
+  }
+
   // A reading is taken just if it's later than the one before.
   claim if parse_input(bytes, has_ending) returns :reading(point)
       and is_after(point.time, (old @encoder).latest()) {
