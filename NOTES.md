@@ -7,10 +7,13 @@
 - **May a control message loosen the tolerance?** Only back to the one that the encoder was started with, which stays a promise. A looser one is refused.
 - **Does a change of tolerance count as a reason to send?** Yes. It ends the current line, so that each line has one tolerance, and a lost message can't leave the decoder with the wrong one.
 - **When does a report end?** At the last message received, unless `--until` says otherwise. The decoder doesn't read the clock, so it only judges silence after the last message when it's given `--until`.
-- **What if a monitor's clock jumps?** The encoder trusts it. After a reading that's dated too late, earlier ones are reported and skipped until it's restarted. The decoder then refuses the log, and names the two messages that conflict, until the wrong one is taken out.
+- **What if a monitor's clock jumps?** The encoder trusts it. After one reading that's dated too late, say 2072 for 2027, the rest are reported and skipped until it's restarted, even loud ones. Meanwhile the decoder calls that time `unmeasured`, and never `silent`. After the restart it refuses the log, and names the two messages that conflict, until the wrong one is taken out. A limit on how far a reading may jump would stop this, but would also refuse the readings after a long outage.
+- **Should one conflict stop a whole report?** It does, even if it's outside `--from` and `--until`, and even if a restart just sent the same reading twice. The alternative is to list the disputed seconds as unobserved, under a new cause. That would make it easier to mix up two monitors' messages without noticing.
+- **Should a control outlast a restart?** It doesn't, since the encoder saves nothing. After a restart at night, the tolerance is `--tolerance` until the control is sent again. The bounds that are shown are still true.
+- **Should stopping the encoder send its last reading?** Only the end of its input does. A signal such as Ctrl-C or SIGTERM ends it as a power cut would, so up to a heartbeat of quiet readings become unobserved. The alternative is to catch the signal and send an `end`.
 
 ## What must always hold
-1. With no losses, every second that was measured is reconstructed within the tolerance then in force, in whole tenths of a decibel.
+1. With no losses, every second that was measured is reconstructed within the tolerance then in force, in whole tenths of a decibel. If a run is cut off, that holds as far as its last message.
 2. A reading above the event threshold is sent exactly, at once, and the series shows no loud event that didn't happen.
 3. No line is drawn across a missing message. Whatever is lost, repeated or reordered, the bounds that are shown hold the true reading.
 4. Every second of a report is either in the series or in an unobserved period, and never in both.

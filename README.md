@@ -8,7 +8,7 @@ Build it with `stet release -o out/noise`, and put out/ on your PATH.
 
     noise encode [FILE] [--tolerance 1.0] [--threshold 85.0] [--heartbeat 5m]
 
-It reads FILE or standard input, and prints each message as soon as it's decided. A reading is `TIME,LEVEL`, with an RFC 3339 time and a level in whole tenths of a decibel. A control message is `TIME,tolerance,DB`. It sets the tolerance from TIME on, and can come anywhere before the readings that it's for.
+It reads FILE or standard input, and prints each message as soon as it's decided. A reading is `TIME,LEVEL`, with an RFC 3339 time and a level in whole tenths of a decibel. A control message is `TIME,tolerance,DB`. It sets the tolerance from TIME on, and can come anywhere before the readings that it's for. The encoder doesn't remember it after a restart, so send it again. To stop the encoder, end its input, since a signal loses the readings since the last message.
 
     $ cat readings.csv
     2027-01-07T22:00:00Z,tolerance,0.5
@@ -54,14 +54,14 @@ The reading was from `low` to `high`. An unobserved period has one row with no l
 
 | Cause | Meaning |
 |-|-|
-| `lost` | At least one message was sent and didn't arrive, or arrived damaged. |
-| `unmeasured` | The monitor says that it had no readings. |
+| `lost` | The next message names an earlier one that didn't arrive, or arrived damaged. |
+| `unmeasured` | The monitor says that it had no readings that it could use. |
 | `restart` | The next message is the first of a new run of the encoder. The old run's last messages may have been lost. |
 | `unheard` | It's before anything that the messages mention. |
 | `pending` | It's after the last message, but no sign of life is due yet. The noise may just be steady. |
 | `silent` | A sign of life is overdue, or there are no messages at all. |
 
-Both commands exit with 1 if they reported a bad line and went on, and with 2 for a wrong option, unreadable input, conflicting messages or an empty period.
+Both commands exit with 1 if they reported a bad line and went on, and with 2 for a wrong option, unreadable input, conflicting messages or an empty period. They exit with 101 if their output can't be written.
 
 The encoder's memory doesn't grow with the readings, and it takes about 6 seconds for a year of them. The decoder holds every message, at about 220 bytes each.
 
@@ -70,11 +70,11 @@ The encoder's memory doesn't grow with the readings, and it takes about 6 second
 The proofs start from what the parsers return, and stop where a message or a row is turned into text. They hold for all readings and settings. src/promise.stet states the main ones.
 
 **Encoding**
-- Every reading that's later than the one before is taken, with the tolerance then in force. That's the tolerance of the control that began last, among those that had come by then, or else `--tolerance`. It's never looser than `--tolerance`.
-- A reading above the threshold is sent at once.
+- Every reading that's later than the last one taken is taken too, with the tolerance then in force. That's the tolerance of the control that began last, among those that had come by then, or else `--tolerance`. It's never looser than `--tolerance`.
+- A reading that's taken, and is above the threshold, is sent at once.
 - After each reading, the last point sent is less than a heartbeat old.
 - No message is wasted: the reason that each one gives is true, and a run sends no second twice. That doesn't make them the fewest possible, since a line ends at the first reading that it can't reach.
-- `noise encode` gives the monitor the options' values, prints the messages that it returns and no others, and finishes it after the last line.
+- `noise encode` encodes with the options that it was given, prints the encoder's messages and no others, and sends the last reading when the input ends.
 
 **Decoding** a log with any restarts, and with any messages lost, repeated or reordered. If it isn't refused as a conflict:
 - Each level is within the tolerance in force of a reading that was taken at that second. Its bounds hold that reading, and are at most twice the tolerance apart.
@@ -89,13 +89,15 @@ The proofs start from what the parsers return, and stop where a message or a row
 - The log is never refused as a conflict.
 - No line is drawn across a missing message of any run.
 - Steady noise isn't taken for silence. A monitor that measured up to the end of the report, and whose latest message arrived, is never `silent`.
-- No reading was taken in a period that's `unmeasured`.
+- The encoder took no reading in a period that's `unmeasured`. It may have reported and skipped some.
 
 No index, sum or range check in this program's own code can fail, apart from the count of input lines.
 
 ## What's only tested
 
-- Reading and writing text: the options, splitting the input into lines, readings, controls, messages, checksums, and the text of each row.
+- Reading and writing text: the options, splitting the input into lines, readings, controls, messages, checksums, and the text of each row. That includes skipping a reading that's cut short or is in a leap second.
+- That every line of input is passed on, and that `noise encode` treats them all as one run.
+- That conflicting messages are refused.
 - Error messages and exit codes.
 - That the built program prints each message just once, and without waiting for more input.
 - That an older encoder's messages are read and joined. The promises about readings don't cover them, and their lines can start from the wrong level if a restart repeats a second and a message for it is lost.
