@@ -1,16 +1,8 @@
 # Notes
 
 ## Open questions about the spec
-- **May a line's message be about five bytes longer?** Taken as yes. It names the level that the line starts from, since rule 3 can't hold without that when a restart repeats a second. Update decoders before monitors, because an older decoder calls these messages damaged. An older encoder's lines are still joined by time alone.
-- **What if the readings skip a second?** No line is drawn over it, and it's listed as unobserved. The readings on both sides are sent, so a meter that often skips costs many messages.
-- **Does the last reading need a line ending?** Only if it could have been cut short. Without one, a level that's written like `88.1`, with at least two digits before the point, is taken. Any other, such as `88` or `8.8`, is reported and skipped. That can't catch a cut just before the exponent of `881.0e-1`. Always asking for an ending would, but it would cost many good files their last reading.
-- **May a control message loosen the tolerance?** Only back to the one that the encoder was started with, which stays a promise. A looser one is refused.
-- **Does a change of tolerance count as a reason to send?** Yes. It ends the current line, so that each line has one tolerance, and a lost message can't leave the decoder with the wrong one.
-- **When does a report end?** At the last message received, unless `--until` says otherwise. The decoder doesn't read the clock, so it only judges silence after the last message when it's given `--until`.
 - **What if a monitor's clock jumps?** The encoder trusts it. After one reading that's dated too late, say 2072 for 2027, the rest are reported and skipped until it's restarted, even loud ones. Meanwhile the decoder calls that time `unmeasured`, and never `silent`. After the restart it refuses the log, and names the two messages that conflict, until the wrong one is taken out. A limit on how far a reading may jump would stop this, but would also refuse the readings after a long outage.
 - **Should one conflict stop a whole report?** It does, even if it's outside `--from` and `--until`, and even if a restart just sent the same reading twice. The alternative is to list the disputed seconds as unobserved, under a new cause. That would make it easier to mix up two monitors' messages without noticing.
-- **Should a control outlast a restart?** It doesn't, since the encoder saves nothing. After a restart at night, the tolerance is `--tolerance` until the control is sent again. The bounds that are shown are still true.
-- **Should stopping the encoder send its last reading?** Only the end of its input does. A signal such as Ctrl-C or SIGTERM ends it as a power cut would, so up to a heartbeat of quiet readings become unobserved. The alternative is to catch the signal and send an `end`.
 
 ## What must always hold
 1. With no losses, every second that was measured is reconstructed within the tolerance then in force, in whole tenths of a decibel. If a run is cut off, that holds as far as its last message.
@@ -24,11 +16,19 @@
 - Times are whole seconds, and are printed in UTC. A reading in a leap second is reported and skipped, even if it's loud, since the series has no row for it. In a control or an option, a leap second means the second after it.
 - Levels run from -999.9 to 999.9 dB. A finer level than a tenth is refused, and not rounded.
 - A line's level is rounded to the nearest tenth, with a half rounding up, and the tolerance applies to the rounded level.
+- No line is drawn over a second that the readings skip. It's listed as unobserved, and the readings on both sides are sent.
+- A line's message names the level that it starts from, which rule 3 needs when a restart repeats a second. An older decoder calls these messages damaged, so update decoders before monitors. An older encoder's lines are joined by time alone.
 - Every point is a real reading, so its bounds have no width.
 - A reading that equals the threshold isn't loud. A line also ends early if it would rise above the threshold at a quiet reading.
 - A bad line of input is reported and skipped, so that it can't take a monitor off the air. So is a reading that isn't later than the one before.
+- A last reading with no line ending is only taken if its level is written like `88.1`, with at least two digits before the point. Any other, such as `88` or `8.8`, may have been cut short, and is reported and skipped. A cut just before the exponent of `881.0e-1` isn't caught.
 - Blank lines, a byte-order mark at the start of any line, spaces around a reading's fields and the heading `time,level` are ignored.
+- A control may only loosen the tolerance back to the one that the encoder was started with. A looser one is refused.
+- A change of tolerance ends the current line, so that each line has one tolerance.
 - Of two controls for the same second, the one that comes later wins. A control for a second that has already been read is reported as late, and counts from the next reading, unless one with a later time has begun.
+- A restart forgets the controls. The tolerance is then `--tolerance` until they're sent again.
+- Only the end of its input makes the encoder send its last reading. A signal such as Ctrl-C or SIGTERM ends it as a power cut would.
+- A report ends at the latest message, unless `--until` says otherwise. The decoder doesn't read the clock.
 - Signs of life are driven by the readings. A monitor whose meter has stopped looks `silent` until it measures again, and that period then shows as `unmeasured`.
 - If a new run's first message is lost, the whole period since the old run's last message is `lost`, and not `restart`. So is the period before a line that names another level than the message at its start has.
 - Messages don't name their monitor. Two different messages for one second, or a link that skips over another message, are a conflict, and nothing is decoded.
