@@ -355,3 +355,21 @@ test "a leap second doesn't take the place of the second after it" with scenario
     expect encoded.stderr == "noise: line 2: the series has no place for a leap second\n"
   })
 }
+
+fn misdated(line_number: Int, time: Str) -> Text {
+  "noise: line {line_number}: the reading dated {time} is skipped, since this one is earlier\n"
+}
+
+test "a misdated reading is skipped, and the ones after it are sent" with scenarios {
+  input =
+    rows(["00:00Z,60.0"]) + "2072-01-07T22:00:01Z,60.0\n" + rows(["00:02Z,99.0", "00:03Z,60.0"])
+  stdout = rows([
+    "00:00Z,60.0,start,first,1.0,300,e04994f7",
+    "00:02Z,99.0,start,gap:2,1.0,300,095f4013",
+    "00:03Z,60.0,end,line:1:99.0,1.0,300,93caae77",
+  ])
+  with_tool(() => {
+    expect run_command("encode", input: input)
+      == CommandResult { exit_code: 1, stdout, stderr: misdated(3, "2072-01-07T22:00:01Z") }
+  })
+}
