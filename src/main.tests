@@ -1,5 +1,6 @@
 // These tests run the real main on a simulated machine.
 import server/scenarios { CommandResult, run_command, write_file }
+import ./streets
 
 fn with_tool(scene: fn()) { scenarios.run(main, autostart: false, scene) }
 
@@ -371,5 +372,65 @@ test "a misdated reading is skipped, and the ones after it are sent" with scenar
   with_tool(() => {
     expect run_command("encode", input: input)
       == CommandResult { exit_code: 1, stdout, stderr: misdated(3, "2072-01-07T22:00:01Z") }
+  })
+}
+
+// Seconds from one reading to another. Most are a few, or close to a minute.
+type Jump = short(streets.Seconds) | about_a_minute(AboutAMinute) | long(UpToYears)
+type AboutAMinute = Int where 59 <= it <= 62
+type UpToYears = Int where 1 <= it <= 100_000_000
+
+fn Jump.seconds(self) -> Int {
+  match self {
+    :short(seconds) => seconds
+    :about_a_minute(seconds) => seconds
+    :long(seconds) => seconds
+  }
+}
+
+// A line of good input. A control is for some time after the latest reading.
+type GoodLine =
+  | next(streets.SmallLevel)
+  | after(Jump, streets.SmallLevel)
+  | control(Jump, streets.SmallTolerance)
+
+fn reading_line(time: Int, level: Int) -> Text {
+  "{units.time_text(time)},{units.decibels_text(level)}\n"
+}
+
+test "a stray reading changes no message, wherever it's put between two others" (
+  good: List<GoodLine>,
+  lead: Jump,
+  stray_level: streets.SmallLevel,
+) with scenarios {
+  // For each line, `next_times` has the time of the first reading from that line on.
+  var lines: List<Text> = [reading_line(0, 0)], next_times: List<Int> = [0], now = 0
+  for line in good {
+    (seconds, level) = match line {
+      :next(level) => (1, level)
+      :after(jump, level) => (jump.seconds(), level)
+      :control(jump, tolerance) => {
+        time = units.time_text(now + jump.seconds())
+        lines.push("{time},tolerance,{units.decibels_text(tolerance)}\n")
+        continue
+      }
+    }
+
+    now += seconds
+    lines.push(reading_line(now, level))
+    next_times.grow_to(lines.size, now)
+  }
+
+  command = "encode --threshold {units.decibels_text(streets.threshold)}"
+  with_tool(() => {
+    clean = run_command(command, input: lines.join(""))
+    expect clean.exit_code == 0
+    for at in 1..next_times.size {
+      time = next_times[at] + 60 + lead.seconds()
+      input = lines[..at].join("") + reading_line(time, stray_level) + lines[at..].join("")
+      encoded = run_command(command, input: input)
+      expect encoded.stdout == clean.stdout and encoded.exit_code == 1
+      expect encoded.stderr.lines().size == 1 and encoded.stderr.contains(units.time_text(time))
+    }
   })
 }
