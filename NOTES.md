@@ -1,16 +1,16 @@
 # Notes
 
 ## Open questions about the spec
-- **What if a monitor's clock jumps?** The encoder trusts it. After one reading that's dated too late, say 2072 for 2027, the rest are reported and skipped until it's restarted, even loud ones. Meanwhile the decoder calls that time `unmeasured`, and never `silent`. After the restart it refuses the log, and names the two messages that conflict, until the wrong one is taken out. A limit on how far a reading may jump would stop this, but would also refuse the readings after a long outage.
 - **Should one conflict stop a whole report?** It does, even if it's outside `--from` and `--until`, and even if a restart just sent the same reading twice. The alternative is to list the disputed seconds as unobserved, under a new cause. That would make it easier to mix up two monitors' messages without noticing.
 
 ## What must always hold
 1. With no losses, every second that was measured is reconstructed within the tolerance then in force, in whole tenths of a decibel. If a run is cut off, that holds as far as its last message.
-2. A reading above the event threshold is sent exactly, at once, and the series shows no loud event that didn't happen.
+2. A reading above the event threshold is sent exactly, as soon as it's taken, and the series shows no loud event that didn't happen.
 3. No line is drawn across a missing message. Whatever is lost, repeated or reordered, the bounds that are shown hold the true reading.
 4. Every second of a report is either in the series or in an unobserved period, and never in both.
-5. A monitor that's measuring never stays quiet for longer than its heartbeat, so steady noise never looks like silence.
+5. A monitor that's measuring never stays quiet for longer than its heartbeat, so steady noise never looks like silence. A reading that waits only counts once it's taken.
 6. No message is wasted: each one is needed by the line, a loud reading, a sign of life, a change of tolerance, or the start or end of a run of readings.
+7. Readings in order are all taken. One stray reading among them, dated more than a minute ahead of both its neighbors, changes no message.
 
 ## Other rules
 - Times are whole seconds, and are printed in UTC. A reading in a leap second is reported and skipped, even if it's loud, since the series has no row for it. In a control or an option, a leap second means the second after it.
@@ -20,12 +20,13 @@
 - A line's message names the level that it starts from, which rule 3 needs when a restart repeats a second. An older decoder calls these messages damaged, so update decoders before monitors. An older encoder's lines are joined by time alone.
 - Every point is a real reading, so its bounds have no width.
 - A reading that equals the threshold isn't loud. A line also ends early if it would rise above the threshold at a quiet reading.
-- A bad line of input is reported and skipped, so that it can't take a monitor off the air. So is a reading that isn't later than the one before.
+- A bad line of input is reported and skipped, so that it can't take a monitor off the air. So is a reading that isn't later than the last one taken.
+- A misdated reading is reported with its own time, under the number of the line that settled it.
 - A last reading with no line ending is only taken if its level is written like `88.1`, with at least two digits before the point. Any other, such as `88` or `8.8`, may have been cut short, and is reported and skipped. A cut just before the exponent of `881.0e-1` isn't caught.
 - Blank lines, a byte-order mark at the start of any line, spaces around a reading's fields and the heading `time,level` are ignored.
 - A control may only loosen the tolerance back to the one that the encoder was started with. A looser one is refused.
 - A change of tolerance ends the current line, so that each line has one tolerance.
-- Of two controls for the same second, the one that comes later wins. A control for a second that has already been read is reported as late, and counts from the next reading, unless one with a later time has begun.
+- Of two controls for the same second, the one that comes later wins. A control that's dated no later than the last reading taken is reported as late, and counts from the next reading, unless one with a later time has begun.
 - A restart forgets the controls. The tolerance is then `--tolerance` until they're sent again.
 - Only the end of its input makes the encoder send its last reading. A signal such as Ctrl-C or SIGTERM ends it as a power cut would.
 - A report ends at the latest message, unless `--until` says otherwise. The decoder doesn't read the clock.

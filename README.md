@@ -29,6 +29,17 @@ It reads FILE or standard input, and prints each message as soon as it's decided
 
 A message gives its time, level, reason, link, tolerance, heartbeat in seconds, and a CRC-32 of what's before the last comma. The link `line:2:60.0` means that a line joins it to the message 2 seconds earlier, whose level was 60.0, `gap:2` that nothing was measured in between, and `first` that the encoder has just started. Older encoders wrote just `line:2`, which is still read.
 
+### A misdated reading
+
+The input can't always tell a wrong date from an outage. So a reading that's more than 60 seconds later than the last one taken waits, even if it's loud, and nothing is sent yet. The next reading settles it:
+
+- If that's later still, or the input ends first, the waiting reading is taken.
+- If that's earlier, but later than the last one taken, the waiting reading is reported and skipped.
+
+The new reading may then wait in turn. A line that's skipped settles nothing, and that includes a repeat of the waiting second. A control that comes meanwhile counts as if it came before the waiting reading.
+
+**This can't catch** a run's first or last reading, a jump of 60 seconds or less, or a clock that stays wrong for two readings or more. Those are taken as dated, and any earlier readings that follow are reported and skipped, until the time catches up or the encoder is restarted.
+
 ## Decoding
 
     noise decode [FILE] [--from TIME] [--until TIME] [--only series|unobserved]
@@ -70,9 +81,11 @@ The encoder's memory doesn't grow with the readings, and it takes about 6 second
 The proofs start from what the parsers return, and stop where a message or a row is turned into text. They hold for all readings and settings. src/promise.stet states the main ones.
 
 **Encoding**
-- Every reading that's later than the last one taken is taken too, with the tolerance then in force. That's the tolerance of the control that began last, among those that had come by then, or else `--tolerance`. It's never looser than `--tolerance`.
-- A reading that's taken, and is above the threshold, is sent at once.
-- After each reading, the last point sent is less than a heartbeat old.
+- Every reading that's later than the last one taken is taken, waits or is skipped, just as "A misdated reading" says.
+- A stray reading between two that are in order, dated more than a minute ahead of both, changes no message. That's only tested if a control comes between it and the next reading.
+- A reading gets the tolerance then in force. That's the tolerance of the control that began last, among those that had come by the time it was taken, or else `--tolerance`. It's never looser than `--tolerance`.
+- A reading above the threshold is sent as soon as it's taken.
+- After each reading that's taken, the last point sent is less than a heartbeat old.
 - No message is wasted: the reason that each one gives is true, and a run sends no second twice. That doesn't make them the fewest possible, since a line ends at the first reading that it can't reach.
 - `noise encode` encodes with the options that it was given, prints the encoder's messages and no others, and sends the last reading when the input ends.
 
@@ -88,7 +101,7 @@ The proofs start from what the parsers return, and stop where a message or a row
 **If no restart repeats a second or turns the clock back,** then also:
 - The log is never refused as a conflict.
 - No line is drawn across a missing message of any run.
-- Steady noise isn't taken for silence. A monitor that measured up to the end of the report, and whose latest message arrived, is never `silent`.
+- Steady noise isn't taken for silence. A monitor that has taken readings up to the end of the report, and whose latest message arrived, is never `silent`.
 - The encoder took no reading in a period that's `unmeasured`. It may have reported and skipped some.
 
 No index, sum or range check in this program's own code can fail, apart from the count of input lines.

@@ -76,6 +76,7 @@ pub spec fn is_needed(sent: Message, readings: SpecMap<Int, Reading>, settings: 
     :turn => sent.link is :line(start, _)
       and readings.get(start) is some(first)
       and readings.get(time + 1) is some(next)
+      and next.point.time == time + 1
       and next.tolerance == own.tolerance
       and not stays_near(first.point, next.point, own.tolerance, readings, settings.threshold)
     :loud => own.point.level > settings.threshold
@@ -203,6 +204,20 @@ pub fn Encoder.add(edit self, reading: Reading) -> List<Message> {
 pub spec fn Encoder.needs_mid_run(self, sent: Message) -> Bool {
   is_needed(sent, @readings, @settings)
     and (sent.reason != :end or @latest() is some(latest) and sent.point.time < latest)
+}
+
+// A message that was needed is still needed after the next reading.
+pub proof fn stays_needed(before: Encoder, reading: Reading, after: Encoder, sent: Message) {
+  require before.latest() is some(latest) and latest < reading.point.time
+  require after.readings == before.readings.with_entry(reading.point.time, reading)
+  require after.latest() == reading.point.time and after.settings == before.settings
+  require before.needs_mid_run(sent)
+
+  claim after.needs_mid_run(sent)
+
+  prove every time: Int {
+    if time < reading.point.time { after.readings.get(time) == before.readings.get(time) }
+  }
 }
 
 // Returns the message for the last reading, unless that has been sent already.

@@ -91,10 +91,10 @@ fn encode(file: cli.File?, options: Encode) -> u8 {
   claim before Monitor.read_line(station, _, _) { follows_options(station, options) }
 
   // It transmits what the monitor returns, and nothing else.
-  claim after Monitor.read_line(_, _, _) returned messages { transmit(messages) called }
+  claim after Monitor.read_line(_, _, _) returned outcome { transmit(outcome.messages) called }
   claim after Monitor.finish(_) returned messages { transmit(messages) called }
   claim before transmit(messages) {
-    (last Monitor.read_line returned latest and latest == messages)
+    (last Monitor.read_line returned latest and latest.messages == messages)
       or (last Monitor.finish returned final and final == messages)
   }
 
@@ -107,8 +107,9 @@ fn encode(file: cli.File?, options: Encode) -> u8 {
   settings = Settings { threshold: options.threshold.units, heartbeat: options.heartbeat.seconds() }
   var station = Monitor(settings, options.tolerance.units)
   exit_code = read_lines(file, (line, has_ending) => {
-    transmit(station.read_line(line, has_ending) catch problem { return problem.explain() })
-    none
+    outcome = station.read_line(line, has_ending) catch problem { return problem.explain() }
+    transmit(outcome.messages)
+    outcome.misdated.map(time => monitor.Problem.misdated(time).explain())
   })
 
   transmit(station.finish())

@@ -1,5 +1,7 @@
 // These tests run the real main on a simulated machine.
 import server/scenarios { CommandResult, run_command, write_file }
+import ./line { Point }
+import ./schedule { Control }
 import ./streets
 
 fn with_tool(scene: fn()) { scenarios.run(main, autostart: false, scene) }
@@ -375,6 +377,47 @@ test "a misdated reading is skipped, and the ones after it are sent" with scenar
   })
 }
 
+test "a reading waits after 61 seconds, but not after 60" with scenarios {
+  input = rows([
+    "00:00Z,60.0", "00:01Z,60.0", "01:02Z,70.0", "00:02Z,60.0", "01:02Z,65.0", "00:03Z,60.0",
+    "01:03Z,65.0",
+  ])
+  stdout = rows([
+    "00:00Z,60.0,start,first,1.0,300,e04994f7",
+    "00:02Z,60.0,end,line:2:60.0,1.0,300,e895c289",
+    "01:02Z,65.0,start,gap:60,1.0,300,841cddaa",
+    "01:03Z,65.0,end,line:1:65.0,1.0,300,c00b82f3",
+  ])
+  stderr = misdated(4, "2027-01-07T22:01:02Z")
+    + "noise: line 6: the reading isn't later than the one at 2027-01-07T22:01:02Z\n"
+  with_tool(() => {
+    expect run_command("encode", input: input) == CommandResult { exit_code: 1, stdout, stderr }
+  })
+}
+
+test "a reading after an outage is taken, under a control that came as it waited" with scenarios {
+  input = """
+    2027-01-07T22:00:00Z,60.0
+    2027-01-07T22:00:01Z,60.0
+    2027-01-08T00:00:00Z,99.0
+    2027-01-08T00:00:00Z,tolerance,0.5
+    2027-01-08T00:00:01Z,60.0
+    2027-01-08T02:00:00Z,61.0
+
+    """
+  stdout = """
+    2027-01-07T22:00:00Z,60.0,start,first,1.0,300,e04994f7
+    2027-01-07T22:00:01Z,60.0,end,line:1:60.0,1.0,300,87dcde21
+    2027-01-08T00:00:00Z,99.0,start,gap:7199,0.5,300,8d518d09
+    2027-01-08T00:00:01Z,60.0,end,line:1:99.0,0.5,300,7a2d5c43
+    2027-01-08T02:00:00Z,61.0,start,gap:7199,0.5,300,39bf9fd2
+
+    """
+  with_tool(() => {
+    expect run_command("encode", input: input) == CommandResult { stdout }
+  })
+}
+
 // Seconds from one reading to another. Most are a few, or close to a minute.
 type Jump = short(streets.Seconds) | about_a_minute(AboutAMinute) | long(UpToYears)
 type AboutAMinute = Int where 59 <= it <= 62
@@ -398,33 +441,38 @@ fn reading_line(time: Int, level: Int) -> Text {
   "{units.time_text(time)},{units.decibels_text(level)}\n"
 }
 
-test "a stray reading changes no message, wherever it's put between two others" (
+test "readings in order are all encoded, and a stray one among them changes no message" (
   good: List<GoodLine>,
   lead: Jump,
   stray_level: streets.SmallLevel,
 ) with scenarios {
   // For each line, `next_times` has the time of the first reading from that line on.
   var lines: List<Text> = [reading_line(0, 0)], next_times: List<Int> = [0], now = 0
-  for line in good {
-    (seconds, level) = match line {
+  var controls = List<Control>(), points: List<Point> = [Point { time: 0, level: 0 }]
+  for each in good {
+    (seconds, level) = match each {
       :next(level) => (1, level)
       :after(jump, level) => (jump.seconds(), level)
       :control(jump, tolerance) => {
-        time = units.time_text(now + jump.seconds())
-        lines.push("{time},tolerance,{units.decibels_text(tolerance)}\n")
+        time = now + jump.seconds()
+        controls.push(Control { time, tolerance })
+        lines.push("{units.time_text(time)},tolerance,{units.decibels_text(tolerance)}\n")
         continue
       }
     }
 
     now += seconds
+    points.push(Point { time: now, level })
     lines.push(reading_line(now, level))
     next_times.grow_to(lines.size, now)
   }
 
+  readings = points.map(point => streets.reading_under(controls, point, 10))
+  sent = streets.encode_all(readings, Settings { threshold: streets.threshold, heartbeat: 300 })
   command = "encode --threshold {units.decibels_text(streets.threshold)}"
   with_tool(() => {
     clean = run_command(command, input: lines.join(""))
-    expect clean.exit_code == 0
+    expect clean == CommandResult { stdout: sent.map(each => "{each.to_line()}\n").join("") }
     for at in 1..next_times.size {
       time = next_times[at] + 60 + lead.seconds()
       input = lines[..at].join("") + reading_line(time, stray_level) + lines[at..].join("")

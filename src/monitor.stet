@@ -1,9 +1,14 @@
 // The monitor's side of the command: lines of input go in, and messages come out.
+part proofs/monitor
+
 import ./encoder { Encoder, Reading, Settings }
 import ./line { Point }
 import ./message { Message }
 import ./schedule { Control, Schedule }
 import ./units { Level, Second, Tolerance }
+
+// A reading that's more seconds than this after the last one taken may be misdated, so it waits.
+const longest_trusted_jump = 60
 
 // What's wrong with one line of input.
 pub type Problem =
@@ -14,6 +19,7 @@ pub type Problem =
   | cut_short
   | bad_tolerance
   | out_of_order(latest: Second)
+  | misdated(skipped: Second)
   | too_loose(promised: Tolerance)
   | late_control(latest: Second)
 
@@ -26,6 +32,8 @@ pub fn Problem.explain(self) -> Text {
     :cut_short => "the line has no ending, so its level may be cut short"
     :bad_tolerance => "expected a tolerance in whole tenths of a decibel, from 0 to 999.9"
     :out_of_order(latest) => "the reading isn't later than the one at {units.time_text(latest)}"
+    :misdated(skipped) =>
+      "the reading dated {units.time_text(skipped)} is skipped, since this one is earlier"
     :too_loose(promised) =>
       "a control can't loosen the tolerance past {units.decibels_text(promised)}"
     :late_control(latest) =>
@@ -36,6 +44,7 @@ pub fn Problem.explain(self) -> Text {
 pub type Monitor {
   pub readonly encoder: Encoder,
   pub readonly schedule: Schedule,
+  pub readonly waiting: Point?,  // A reading that the next one will show to be good or misdated.
   pub readonly heard: ProofOnly<List<Heard>>,  // The controls that it accepted, as they came.
 }
   // Each reading was encoded with the tolerance that was then in force.
@@ -51,8 +60,13 @@ pub type Monitor {
       is_current(control_in_force(@heard, time), @schedule.controls, time)
     }
   }
+  claim if @waiting is some(point) { is_a_jump(point.time, @encoder.latest()) }
 
-// A control, and the time of the latest reading when it came.
+// What comes of a line that's accepted: the messages to send now, and the time of a waiting reading
+// that it showed to be misdated.
+pub data Outcome { messages: List<Message> = [], misdated: Second? = none }
+
+// A control, and the time of the last reading that had been taken when it came.
 pub data Heard { control: Control, latest: Second? }
 
 pub spec fn tolerance_in_force(heard: [Heard], promised: Tolerance, time: Int) -> Tolerance {
@@ -72,6 +86,10 @@ pub spec fn is_after(time: Int, latest: Second?) -> Bool {
   latest is not some(earlier) or earlier < time
 }
 
+spec fn is_a_jump(time: Int, latest: Second?) -> Bool {
+  latest is some(earlier) and time > earlier + 60
+}
+
 // Whether `current` is the latest of the controls to have begun by `time`.
 spec fn is_current(current: Control?, controls: [Control], time: Int) -> Bool {
   control = current else return every other in controls { time < other.time }
@@ -82,28 +100,38 @@ spec fn is_current(current: Control?, controls: [Control], time: Int) -> Bool {
 
 pub fn Monitor.new(settings: Settings, tolerance: Tolerance) -> Monitor {
   claim result.encoder.settings == settings and result.schedule.promised == tolerance
-  claim result.encoder.sent.is_empty() and result.heard.is_empty()
+  claim result.encoder.sent.is_empty() and result.heard.is_empty() and result.waiting is none
 
-  Monitor { encoder: Encoder(settings), schedule: Schedule(tolerance), heard: proof_only([]) }
+  Monitor {
+    encoder: Encoder(settings),
+    schedule: Schedule(tolerance),
+    waiting: none,
+    heard: proof_only([]),
+  }
 }
 
-// Returns the messages to send now. After a Problem, the monitor can go on with the next line.
-pub fn Monitor.read_line(edit self, bytes: [u8], has_ending: Bool = true) -> List<Message> {
+// After a Problem, the monitor can go on with the next line.
+pub fn Monitor.read_line(edit self, bytes: [u8], has_ending: Bool = true) -> Outcome {
   claim @encoder.settings == old @encoder.settings and @schedule.promised == old @schedule.promised
-  claim @encoder.sent == if succeeds { old @encoder.sent + result } else { old @encoder.sent }
+  claim @encoder.sent
+    == if succeeds { old @encoder.sent + result.messages } else { old @encoder.sent }
 
   // No message is wasted.
   claim if succeeds {
-    every each in result { @encoder.needs_mid_run(each) }
+    every each in result.messages { @encoder.needs_mid_run(each) }
   }
 
-  // A reading is taken just if it's later than the one before.
+  // A reading is accepted just if it's later than the last one taken, and doesn't repeat the
+  // waiting second. No other line settles anything.
   claim if parse_input(bytes, has_ending) returns :reading(point)
-      and is_after(point.time, (old @encoder).latest()) {
-    succeeds
-      and @encoder.readings == (old @encoder.readings).with_entry(point.time, @reading_for(point))
+      and is_after(point.time, (old @encoder).latest())
+      and point.time != (old @waiting)?.time {
+    succeeds and has_accepted(old self, point, self, result.misdated)
   } else {
-    @encoder.readings == old @encoder.readings and @encoder.sent == old @encoder.sent
+    @encoder.readings == old @encoder.readings
+      and @encoder.sent == old @encoder.sent
+      and @waiting == old @waiting
+      and (fails or result.misdated is none)
   }
 
   // A control is accepted just if it keeps the promised tolerance.
@@ -116,30 +144,106 @@ pub fn Monitor.read_line(edit self, bytes: [u8], has_ending: Bool = true) -> Lis
   }
 
   match parse_input(bytes, has_ending) {
-    :heading => []
+    :heading => Outcome {}
     :reading(point) => @measure(point)
     :control(control) => {
       @obey(control)
-      []
+      Outcome {}
     }
   }
 }
 
-spec fn Monitor.reading_for(self, point: Point) -> Reading {
-  Reading { point, tolerance: tolerance_in_force(@heard, @schedule.promised, point.time) }
+// Whether the waiting reading, if any, was taken or else skipped as `point` shows that it should
+// be, and `point` then waits just if it's a jump, and is otherwise taken.
+spec fn has_accepted(before: Monitor, point: Point, after: Monitor, misdated: Second?) -> Bool {
+  is_confirmed = before.waiting is some(waiting) and waiting.time < point.time
+  latest = if is_confirmed { before.waiting?.time } else { before.encoder.latest() }
+  settled =
+    before.with_taken(before.encoder.readings, if is_confirmed { before.waiting } else { none })
+  misdated == (if is_confirmed { none } else { before.waiting?.time })
+    and if is_a_jump(point.time, latest) {
+      after.waiting == point and after.encoder.readings == settled
+    } else {
+      after.waiting is none and after.encoder.readings == before.with_taken(settled, point)
+    }
 }
 
+// Adds a point, if there is one, under the tolerance that the controls so far put in force for it.
+spec fn Monitor.with_taken(
+  self,
+  readings: SpecMap<Int, Reading>,
+  taken: Point?,
+) -> SpecMap<Int, Reading> {
+  point = taken else return readings
+  tolerance = tolerance_in_force(@heard, @schedule.promised, point.time)
+  readings.with_entry(point.time, Reading { point, tolerance })
+}
+
+// Takes any reading that's still waiting, and returns the last messages.
 pub fn Monitor.finish(edit self) -> List<Message> {
   claim @encoder.settings == old @encoder.settings and @schedule.promised == old @schedule.promised
   claim @encoder.sent == old @encoder.sent + result and @encoder.has_sent_all()
-  claim @encoder.readings == old @encoder.readings and @heard == old @heard
+  claim @encoder.readings == @with_taken(old @encoder.readings, old @waiting)
+  claim @waiting is none and @heard == old @heard
+  claim every each in result {
+    encoder.is_needed(each, @encoder.readings, @encoder.settings)
+  }
 
-  @encoder.finish()
+  var messages = List<Message>()
+  if @waiting is some(point) {
+    @waiting = none
+    messages = @take_reading(point)
+  }
+
+  messages + @encoder.finish()
 }
 
-fn Monitor.measure(edit self, point: Point) -> List<Message> {
-  reading = Reading { point, tolerance: @schedule.tolerance_at(point.time) }
-  @encoder.add(reading) catch e { fail Problem.out_of_order(e.latest) }
+fn Monitor.measure(edit self, point: Point) -> Outcome {
+  claim if succeeds {
+    every each in result.messages { @encoder.needs_mid_run(each) }
+  }
+
+  if @encoder.latest() is some(latest) and point.time <= latest {
+    fail Problem.out_of_order(latest)
+  }
+
+  var outcome = Outcome {}
+  if @waiting is some(waiting) {
+    if point.time == waiting.time { fail Problem.out_of_order(waiting.time) }
+    @waiting = none
+    if point.time > waiting.time {
+      outcome.messages = @take_reading(waiting)
+    } else {
+      outcome.misdated = waiting.time
+    }
+  }
+
+  if @encoder.latest() is some(latest) and point.time - latest > longest_trusted_jump {
+    @waiting = point
+  } else {
+    outcome.messages.append(@take_reading(point))
+  }
+
+  outcome
+}
+
+fn Monitor.take_reading(edit self, point: Point) -> List<Message> {
+  proved require @waiting is none and is_after(point.time, @encoder.latest())
+
+  claim every each: Message {
+    if (old @encoder).needs_mid_run(each) { @encoder.needs_mid_run(each) }
+  } by {
+    encoder.stays_needed(old @encoder, @reading_for(point), @encoder, each)
+  }
+
+  @encoder.add(@reading_for(point)) catch _ {
+    panic("the reading is later than the last one taken")
+  }
+}
+
+// This is only called as a point is taken, so a control counts for one that was waiting.
+fn Monitor.reading_for(self, point: Point) -> Reading {
+  Reading { point, tolerance: @schedule.tolerance_at(point.time) }
 }
 
 // A late control is reported, but it still counts for the readings to come.

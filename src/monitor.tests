@@ -1,59 +1,93 @@
 import time as calendar
-import ./streets { SmallLevel, SmallTolerance, encode_all }
+import ./streets { SmallLevel, SmallTolerance, encode_all, reading_under }
 
-// Each line is dated from the latest reading, so that late controls and ties are common.
+// Each line is dated from the last reading taken or from the waiting one, so that late controls and
+// ties are common. A reading is close to a whole number of minutes after it.
+type Origin = taken | waiting
+type Minutes = Int where 0 <= it <= 2
 type Step = Int where -1 <= it <= 2
 type Lead = Int where -3 <= it <= 4
-type Line = reading(Step, SmallLevel) | control(Lead, SmallTolerance) | garbage
+type Line = reading(Minutes?, Step, SmallLevel) | control(Lead, SmallTolerance) | garbage
 
 const promised = 5
 const usual = Settings { threshold: streets.threshold, heartbeat: 30 }
 
-test "a monitor gives each reading the tolerance that a plain list of controls would" (
-  lines: List<Line>,
+test "a monitor takes the readings that a plain model does, with the same tolerances" (
+  lines: List<(Origin, Line)>,
 ) {
   var station = Monitor(usual, promised), sent = List<Message>()
-  var controls = List<Control>(), readings = List<Reading>()
-  for line in lines {
+  var controls = List<Control>(), readings = List<Reading>(), waiting: Point? = none
+  for (origin, line) in lines {
     latest = readings.last()?.point.time
     now = latest else 0
+    base = if origin == :waiting { waiting?.time else now } else { now }
     var text = "garbage", expected: Problem? = none
     match line {
-      :reading(step, level) => {
-        time = now + step
-        text = "{units.time_text(time)},{units.decibels_text(level)}"
-        current = controls.sorted_by(each => each.time).last_where(each => each.time <= time)
-        if latest is not none and step <= 0 {
+      :reading(minutes, step, level) => {
+        point = Point { time: base + 60 * (minutes else 0) + step, level }
+        text = "{units.time_text(point.time)},{units.decibels_text(level)}"
+        if latest is not none and point.time <= now {
           expected = :out_of_order(now)
+        } else if point.time == waiting?.time {
+          expected = :out_of_order(point.time)
         } else {
-          tolerance = current?.tolerance else promised
-          readings.push(Reading { point: Point { time, level }, tolerance })
+          match waiting.take() {
+            some(other) if other.time < point.time =>
+              readings.push(reading_under(controls, other, promised))
+            some(other) => expected = :misdated(other.time)
+            none => {}
+          }
+
+          if readings.last() is some(last) and point.time > last.point.time + 60 {
+            waiting = point
+          } else {
+            readings.push(reading_under(controls, point, promised))
+          }
         }
       }
       :control(lead, tolerance) => {
-        text = "{units.time_text(now + lead)}, tolerance, {units.decibels_text(tolerance)}"
+        time = base + lead
+        text = "{units.time_text(time)}, tolerance, {units.decibels_text(tolerance)}"
         if tolerance > promised {
           expected = :too_loose(promised)
         } else {
-          controls.push(Control { time: now + lead, tolerance })
-          if latest is not none and lead <= 0 { expected = :late_control(now) }
+          controls.push(Control { time, tolerance })
+          if latest is not none and time <= now { expected = :late_control(now) }
         }
       }
       :garbage => expected = :not_understood
     }
 
-    var problem: Problem? = none
-    sent.append(station.read_line(text)) catch e { problem = e }
-    expect problem == expected
+    outcome = station.read_line(text) catch problem {
+      expect problem == expected
+      continue
+    }
+
+    expect outcome.misdated.map(time => Problem.misdated(time)) == expected
+    sent.extend(outcome.messages)
   }
 
+  if waiting is some(point) { readings.push(reading_under(controls, point, promised)) }
   expect sent + station.finish() == encode_all(readings, usual)
+}
+
+test "nothing is sent while a reading waits, even if it's loud" {
+  var station = Monitor(usual, promised)
+  for (line, times_sent) in [
+    ("00:00Z,1.0", "0"),
+    ("00:01Z,1.0", ""),
+    ("01:02Z,99.0", ""),
+    ("01:03Z,99.0", "1 62 63"),
+  ] {
+    sent = station.read_line("1970-01-01T00:{line}").messages
+    expect sent.map(each => "{each.point.time}").join(" ") == times_sent
+  }
 }
 
 test "a line that isn't UTF-8 doesn't stop the monitor" {
   var station = Monitor(usual, promised)
   expect station.read_line([0xff, ',', '1']) fails :not_understood
-  expect station.read_line("1970-01-01T00:00:00Z,1.0").size == 1
+  expect station.read_line("1970-01-01T00:00:00Z,1.0").messages.size == 1
 }
 
 type Year = Int where 1 <= it <= 9998
@@ -68,12 +102,12 @@ test "a reading is only ever sent for the second that it names" (
   for second in 0..=60 {
     written = "{local[..17]}{second.zero_pad(2)}{local[19..]}"
     var station = Monitor(usual, promised)
-    sent = station.read_line("{written},60.0") catch _ {
+    outcome = station.read_line("{written},60.0") catch _ {
       expect second == 60
       continue
     }
 
-    moment = Moment.from_seconds(sent[0].point.time)
+    moment = Moment.from_seconds(outcome.messages[0].point.time)
     expect calendar.Timestamp.of(moment).format_with_offset(offset) == written
   }
 }

@@ -2,6 +2,7 @@
 import ./encoder { Encoder, Reading, Settings }
 import ./line { Point }
 import ./message { Message }
+import ./schedule { Control }
 import ./units { Level, Tolerance }
 
 // The levels are close to each other and to the threshold, so that ties are common.
@@ -37,6 +38,11 @@ pub fn readings_of(events: [Event], start: Int = 0) -> List<Reading> {
   }
 
   readings
+}
+
+pub fn reading_under(controls: [Control], point: Point, promised: Tolerance) -> Reading {
+  current = controls.sorted_by(each => each.time).last_where(each => each.time <= point.time)
+  Reading { point, tolerance: current?.tolerance else promised }
 }
 
 pub fn encode_all(readings: [Reading], settings: Settings) -> List<Message> {
