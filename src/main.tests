@@ -482,3 +482,17 @@ test "readings in order are all encoded, and a stray one among them changes no m
     }
   })
 }
+
+test "a reading that a restart sent again is shown once" with scenarios {
+  input = rows([
+    "00:00Z,60.0,start,first,1.0,300,e04994f7",
+    "00:01Z,60.0,end,line:1:60.0,1.0,300,87dcde21",
+    "00:01Z,60.0,start,first,1.0,300,8ec58fb6",
+    "00:02Z,99.0,loud,line:1:60.0,1.0,300,14f8c1ed",
+  ])
+  series = rows(["00:00Z,60.0,60.0,60.0", "00:01Z,60.0,60.0,60.0", "00:02Z,99.0,99.0,99.0"])
+  with_tool(() => {
+    expect run_command("decode", input: input)
+      == CommandResult { stdout: "{series_heading}{series}\n{unobserved_heading}" }
+  })
+}
