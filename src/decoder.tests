@@ -224,3 +224,102 @@ test "a shorter period shows the same levels" (events: List<Event>, from: u8, le
   expected.retain((time, _) => whole.first <= time <= whole.last)
   expect estimates(messages, whole) == expected
 }
+
+// Messages that needn't have come from any encoder. They're close together and alike, so that they
+// often share seconds.
+data Sketch {
+  time: Early,
+  link: SketchedLink,
+  level: Bit,
+  tolerance: Bit,
+  heartbeat: streets.Seconds,
+}
+
+type SketchedLink = first | line(streets.Seconds, Bit?) | gap(streets.Seconds)
+type Early = Int where 0 <= it <= 16
+type Bit = Int where 0 <= it <= 1
+type FewSketches = List<Sketch> where it.size <= 8
+
+fn Sketch.message(self) -> Message {
+  link: Link = match @link {
+    :first => :first
+    :line(back, some(level)) => :line(@time - back, level)
+    :line(back, none) => :line(@time - back, none)
+    :gap(back) => :gap(@time - back)
+  }
+
+  point = Point { time: @time, level: @level }
+  Message { point, reason: :turn, link, tolerance: @tolerance, heartbeat: @heartbeat }
+}
+
+fn speakers_for(time: Int, log: [Message]) -> List<Message> {
+  var speakers = List<Message>()
+  for each in log {
+    if time == each.point.time or (each.link.previous() else time) < time < each.point.time {
+      speakers.push_unique(each)
+    }
+  }
+
+  speakers
+}
+
+type Answer = known(Knowledge) | cause(Text)
+
+// A slow model of what any log says about one second, in a report that ends at `until`.
+fn answer_for(time: Int, log: [Message], until: Int) -> Answer {
+  speakers = speakers_for(time, log)
+  one = speakers.first() else return :cause(unspoken_cause(time, log, until))
+  if speakers.all(each => each.point.time == time and each.point.level == one.point.level) {
+    return :known(:exact(one.point.level))
+  }
+
+  if speakers.size > 1 { return :cause("conflict") }
+
+  starts = log.map(each => each.point).filter(start => start.time == one.link.previous())
+  start = match one.link {
+    :line(_, some(level)) => starts.first_where(each => each.level == level)
+    :line(_, none) => starts.first_where(each => starts.all(other => other == each))
+    :gap(_) | :first => return :cause(if starts.is_empty() { "lost" } else { "unmeasured" })
+  }
+
+  :known(:line(start else return :cause("lost"), one.point, one.tolerance))
+}
+
+fn unspoken_cause(time: Int, log: [Message], until: Int) -> Text {
+  times = log.map(each => each.point.time)
+  next = times.filter(other => other > time).min() else {
+    latest = log.filter(each => each.point.time == times.max())
+    is_overdue = latest.any(each => each.point.time + each.heartbeat <= until)
+    return if is_overdue or log.is_empty() { "silent" } else { "pending" }
+  }
+
+  named = log.filter_map(each => each.link.previous())
+  if (times + named).all(other => other > time) { return "unheard" }
+  if named.any(missing => time <= missing < next) { "lost" } else { "restart" }
+}
+
+test "any log is decoded, and each second is what a slow model makes of it" (
+  sketches: FewSketches,
+  fates: [Fate; 11],
+  from: Early,
+  length: Offset,
+) {
+  log = deliver(sketches.map(each => each.message()), fates)
+  whole = Period { first: each(-13, from), last: from + length }
+  var answers = List<Answer>(), expected = List<Answer>()
+  for time in whole.first..=whole.last { expected.push(answer_for(time, log, whole.last)) }
+  for part in decode(log, whole) {
+    expect part.period.first == whole.first + answers.size
+    var answer = Answer.known(part.known)
+    if part.known is :unobserved(cause) {
+      answer = :cause(cause.name)
+
+      // Neighboring seconds with one cause make one period.
+      expect answers.last() != answer
+    }
+
+    answers.grow_by(part.period.last - part.period.first + 1, answer)
+  }
+
+  expect answers == expected
+}
