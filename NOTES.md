@@ -1,23 +1,25 @@
 # Notes
 
 ## Open questions about the spec
-- **Should one conflict stop a whole report?** It does, even if it's outside `--from` and `--until`, and even if a restart just sent the same reading twice. The alternative is to list the disputed seconds as unobserved, under a new cause. That would make it easier to mix up two monitors' messages without noticing.
+- **Should a `gap` message dispute another run's readings?** It does, since a message speaks for all the seconds back to the one that its link names. So if a reading dated 2072 does get sent, as a run's last or by a clock that stays wrong, everything that the monitor measures after its restart is `conflict` until that message is taken out of the log. Standard error names it. Letting readings outrank a gap would keep the report, but would hide some mixed logs.
+- **When do `lost` and `restart` both fit?** Taken as whenever the next message is a run's first, and any message names a missing one that's dated in the unobserved period. The one that names it needn't be the next by date. A second that just one message speaks for goes by that message, and is never `restart`.
 
 ## What must always hold
-1. With no losses, every second that was measured is reconstructed within the tolerance then in force, in whole tenths of a decibel. If a run is cut off, that holds as far as its last message.
+1. With no losses, every second that was measured, and that messages don't dispute, is reconstructed within the tolerance then in force, in whole tenths of a decibel. If a run is cut off, that holds as far as its last message.
 2. A reading above the event threshold is sent exactly, as soon as it's taken, and the series shows no loud event that didn't happen.
-3. No line is drawn across a missing message. Whatever is lost, repeated or reordered, the bounds that are shown hold the true reading.
+3. No line is drawn across a missing message. Whatever is lost, repeated or reordered, the bounds that are shown hold a reading that was taken at that second.
 4. Every second of a report is either in the series or in an unobserved period, and never in both.
 5. A monitor that's measuring never stays quiet for longer than its heartbeat, so steady noise never looks like silence. A reading that waits only counts once it's taken.
 6. No message is wasted: each one is needed by the line, a loud reading, a sign of life, a change of tolerance, or the start or end of a run of readings.
 7. Readings in order are all taken. One stray reading among them, dated more than a minute ahead of both its neighbors, changes no message.
+8. No log is refused for what its messages say. A second is `conflict` just when messages dispute it, so never if no restart repeats a second or turns the clock back.
 
 ## Other rules
 - Times are whole seconds, and are printed in UTC. A reading in a leap second is reported and skipped, even if it's loud, since the series has no row for it. In a control or an option, a leap second means the second after it.
 - Levels run from -999.9 to 999.9 dB. A finer level than a tenth is refused, and not rounded.
 - A line's level is rounded to the nearest tenth, with a half rounding up, and the tolerance applies to the rounded level.
 - No line is drawn over a second that the readings skip. It's listed as unobserved, and the readings on both sides are sent.
-- A line's message names the level that it starts from, which rule 3 needs when a restart repeats a second. An older decoder calls these messages damaged, so update decoders before monitors. An older encoder's lines are joined by time alone.
+- A line's message names the level that it starts from, which rule 3 needs when a restart repeats a second. An older decoder calls these messages damaged, so update decoders before monitors. An older encoder's lines are joined by time alone, and are `lost` if they start at a second with two levels.
 - Every point is a real reading, so its bounds have no width.
 - A reading that equals the threshold isn't loud. A line also ends early if it would rise above the threshold at a quiet reading.
 - A bad line of input is reported and skipped, so that it can't take a monitor off the air. So is a reading that isn't later than the last one taken.
@@ -31,5 +33,6 @@
 - Only the end of its input makes the encoder send its last reading. A signal such as Ctrl-C or SIGTERM ends it as a power cut would.
 - A report ends at the latest message, unless `--until` says otherwise. The decoder doesn't read the clock.
 - Signs of life are driven by the readings. A monitor whose meter has stopped looks `silent` until it measures again, and that period then shows as `unmeasured`.
-- If a new run's first message is lost, the whole period since the old run's last message is `lost`, and not `restart`. So is the period before a line that names another level than the message at its start has.
-- Messages don't name their monitor. Two different messages for one second, or a link that skips over another message, are a conflict, and nothing is decoded.
+- If a new run's first message is lost, the whole period since the old run's last message is `lost`, and not `restart`. So is the period before a line that names a level that no message at its start has.
+- Messages don't name their monitor, so two monitors' logs that are mixed only show as conflicts. They take about as long to decode as one log of that size.
+- The two messages that are named for a `conflict` period dispute its first second in the report. Their times may be the same.

@@ -38,7 +38,7 @@ The input can't always tell a wrong date from an outage. So a reading that's mor
 
 The new reading may then wait in turn. A line that's skipped settles nothing, and that includes a repeat of the waiting second. A control that comes meanwhile counts as if it came before the waiting reading.
 
-**This can't catch** a run's first or last reading, a jump of 60 seconds or less, or a clock that stays wrong for two readings or more. Those are taken as dated, and any earlier readings that follow are reported and skipped, until the time catches up or the encoder is restarted.
+**This can't catch** a run's first or last reading, a jump of 60 seconds or less, or a clock that stays wrong for two readings or more. Those are taken as dated, and any earlier readings that follow are reported and skipped, until the time catches up or the encoder is restarted. After a restart, take the misdated messages out of the log, since a `gap` conflicts with all that's sent for the time that it spans.
 
 ## Decoding
 
@@ -65,16 +65,19 @@ The reading was from `low` to `high`. An unobserved period has one row with no l
 
 | Cause | Meaning |
 |-|-|
-| `lost` | The next message names an earlier one that didn't arrive, or arrived damaged. |
+| `lost` | A later message names one that didn't arrive, or arrived damaged. Or an older encoder's line starts at a second with two levels. Where `restart` fits too, it's `lost`. |
 | `unmeasured` | The monitor says that it had no readings that it could use. |
 | `restart` | The next message is the first of a new run of the encoder. The old run's last messages may have been lost. |
 | `unheard` | It's before anything that the messages mention. |
 | `pending` | It's after the last message, but no sign of life is due yet. The noise may just be steady. |
-| `silent` | A sign of life is overdue, or there are no messages at all. |
+| `silent` | A sign of life is overdue, or there are no messages at all. If several share the latest second, the shortest heartbeat decides. |
+| `conflict` | Messages dispute it, as when a restart turns the clock back or two monitors' logs are mixed. |
 
-Both commands exit with 1 if they reported a bad line and went on, and with 2 for a wrong option, unreadable input, conflicting messages or an empty period. They exit with 101 if their output can't be written.
+A message speaks for its own second, and for those between it and the message that its link names. Identical messages count once. A second that several speak for is exact if they're all dated that second with the same level, and otherwise it's a `conflict`. A line can still start from a disputed message. For each `conflict` period in the report, standard error names the times of two messages that conflict there, whichever tables are printed.
 
-The encoder's memory doesn't grow with the readings, and it takes about 6 seconds for a year of them. The decoder holds every message, at about 220 bytes each.
+Both commands exit with 1 if they reported a bad line or a conflict and went on, and with 2 for a wrong option, unreadable input or an empty period. They exit with 101 if their output can't be written.
+
+The encoder's memory doesn't grow with the readings, and it takes about 6 seconds for a year of them. The decoder holds every message, at about 250 bytes each.
 
 ## What's proved
 
@@ -89,17 +92,18 @@ The proofs start from what the parsers return, and stop where a message or a row
 - No message is wasted: the reason that each one gives is true, and a run sends no second twice. That doesn't make them the fewest possible, since a line ends at the first reading that it can't reach.
 - `noise encode` encodes with the options that it was given, prints the encoder's messages and no others, and sends the last reading when the input ends.
 
-**Decoding** a log with any restarts, and with any messages lost, repeated or reordered. If it isn't refused as a conflict:
+**Decoding** a log with any restarts, and with any messages lost, repeated or reordered:
+- A second is `conflict` just when messages dispute it. Neighboring seconds with the same cause make one period, and the two messages that are picked for a `conflict` do dispute it.
 - Each level is within the tolerance in force of a reading that was taken at that second. Its bounds hold that reading, and are at most twice the tolerance apart.
 - A loud reading that's shown is exact, and no other level is shown above the threshold.
-- If none of a run's messages is lost, every second of the period that it measured has a level. If the run was cut off, that holds as far as its last message.
+- If none of a run's messages is lost, every second of the period that it measured has a level, unless it's disputed. If the run was cut off, that holds as far as its last message.
 - Each unobserved period has the cause that the table above gives it. Once a sign of life is overdue, all the time since the latest message is `silent`. Nothing is `lost` if every message arrived, and a log of one run has no `restart`.
 - Each second of the period is printed just once: with a level in the series, or in an unobserved period. No other second is printed. The series is in order, and has an empty row where each unobserved period begins.
 - By default, the period is from the first second that a message mentions to the latest message. That takes in every reading of a finished run whose first and last messages arrived.
 - `noise decode` uses every message that it could read, and prints just the tables that were asked for, unless the input is unreadable or the period is empty.
 
 **If no restart repeats a second or turns the clock back,** then also:
-- The log is never refused as a conflict.
+- No second is `conflict`.
 - No line is drawn across a missing message of any run.
 - Steady noise isn't taken for silence. A monitor that has taken readings up to the end of the report, and whose latest message arrived, is never `silent`.
 - The encoder took no reading in a period that's `unmeasured`. It may have reported and skipped some.
@@ -110,7 +114,6 @@ No index, sum or range check in this program's own code can fail, apart from the
 
 - Reading and writing text: the options, splitting the input into lines, readings, controls, messages, checksums, and the text of each row. That includes skipping a reading that's cut short or is in a leap second.
 - That every line of input is passed on, and that `noise encode` treats them all as one run.
-- That conflicting messages are refused.
-- Error messages and exit codes.
+- Error messages and exit codes, including those for a misdated reading and for conflicts.
 - That the built program prints each message just once, and without waiting for more input.
 - That an older encoder's messages are read and joined. The promises about readings don't cover them, and their lines can start from the wrong level if a restart repeats a second and a message for it is lost.

@@ -1,16 +1,34 @@
 // Works out what a set of messages says about each second.
 import ./line { Point }
 import ./message { Message }
+import ./points { Points }
+import ./sweep { Sweep }
 import ./units { Bound, Level, Second, Tolerance }
 
 // Why nothing is known about some seconds.
 pub type Cause =
-  | lost        // At least one message was sent and didn't arrive.
-  | unmeasured  // The monitor says that it had no readings.
-  | restart     // The next message is from a new run of the encoder.
-  | unheard     // It's before anything that the messages mention.
-  | pending     // It's after the last message, but no sign of life is due yet.
-  | silent      // It's after the last message, and a sign of life is overdue.
+  | lost                // At least one message was sent and didn't arrive.
+  | unmeasured          // The monitor says that it had no readings.
+  | restart             // The next message is from a new run of the encoder.
+  | unheard             // It's before anything that the messages mention.
+  | pending             // It's after the last message, but no sign of life is due yet.
+  | silent              // It's after the last message, and a sign of life is overdue.
+  | conflict(Conflict)  // Messages dispute it.
+
+// The times of two messages that dispute the first second of a span.
+pub data Conflict { earlier: Second, later: Second }
+
+pub fn Cause.name(self) -> Str {
+  match self {
+    :lost => "lost"
+    :unmeasured => "unmeasured"
+    :restart => "restart"
+    :unheard => "unheard"
+    :pending => "pending"
+    :silent => "silent"
+    :conflict(_) => "conflict"
+  }
+}
 
 pub type Knowledge =
   | exact(Level)
@@ -27,9 +45,6 @@ pub data Span { period: Period, known: Knowledge }
   } else {
     true
   })
-
-// The times of two messages that can't both have come from one monitor with a steady clock.
-pub type Conflict { pub earlier: Second, pub later: Second }
 
 // The period to report on. An end that isn't given is the furthest that the messages mention.
 pub fn period_of(messages: [Message], from: Second?, until: Second?) -> Period? {
@@ -62,21 +77,25 @@ pub spec fn is_end(time: Int, messages: [Message], until: Second?) -> Bool {
 // Returns spans that follow one another, and cover the whole period. The messages may be in any
 // order, and may be repeated.
 pub fn decode(messages: [Message], whole: Period) -> List<Span> {
-  claim if succeeds { covers(result, whole.first, whole.last) }
-  claim if succeeds {
-    every span in result { agrees(span, messages) }
+  claim covers(result, whole.first, whole.last)
+  claim every span in result { is_right(span, messages, whole.last) }
+  claim splits_no_period(result)
+
+  dated = Points(messages)
+  var speakers = Sweep(messages), spans = List<Span>(), time = Int(whole.first)
+  while time <= whole.last {
+    invariant whole.first <= time <= whole.last + 1 and covers(spans, whole.first, time - 1)
+    invariant speakers.can_reach(time, messages)
+    invariant every span in spans { is_right(span, messages, whole.last) }
+    invariant splits_no_period(spans)
+
+    speakers.advance(time, proof_only(messages))
+    span = first_span(Period { first: time, last: whole.last }, messages, speakers, dated)
+    time = span.period.last + 1
+    add_span(edit spans, span)
   }
 
-  claim if succeeds {
-    every span in result { has_right_cause(span, messages, whole.last) }
-  }
-
-  claim if fails {
-    any a in messages, b in messages { conflict(a, b) }
-  }
-
-  ordered = in_order(messages)
-  spans_of(ordered, whole)
+  spans
 }
 
 // Whether each span starts just after the one before it, and together they fill `first..=last`.
@@ -87,45 +106,84 @@ pub spec fn covers(spans: [Span], first: Int, last: Int) -> Bool {
     and every i in 1..spans.size { spans[i].period.first == spans[i - 1].period.last + 1 }
 }
 
-// Whether a span says all that the messages do about its seconds, and no more.
-pub spec fn agrees(span: Span, messages: [Message]) -> Bool {
-  first = span.period.first
-  last = span.period.last
-  match span.known {
-    :exact(level) => first == last
-      and any each in messages { each.point.time == first and each.point.level == level }
-    :line(start, end, tolerance) => any a in messages, b in messages {
-      a.point == start and b.point == end and is_joined(a, b) and b.tolerance == tolerance
+// Whether no two neighboring spans are unobserved under the same name.
+pub spec fn splits_no_period(spans: [Span]) -> Bool {
+  every i in 1..spans.size {
+    if spans[i - 1].known is :unobserved(a) and spans[i].known is :unobserved(b) {
+      a.name() != b.name()
     }
-    :unobserved(_) => (every each in messages { not first <= each.point.time <= last })
+  }
+}
+
+// Whether a span is right about each of its seconds, in a report that ends at `until`.
+pub spec fn is_right(span: Span, messages: [Message], until: Int) -> Bool {
+  names_a_dispute(span.known, span.period.first, messages)
+    and every time in span.period.first..span.period.last + 1 {
+      agrees(span.known, time, messages) and has_right_cause(span.known, time, messages, until)
+    }
+}
+
+// Whether `known` says all that the messages do about a second, and no more.
+pub spec fn agrees(known: Knowledge, time: Int, messages: [Message]) -> Bool {
+  is_disputed(time, messages) == (known is :unobserved(:conflict(_))) and match known {
+    :exact(level) => any each in messages { each.point.time == time and each.point.level == level }
+    :line(start, end, tolerance) => any a in messages, b in messages {
+      a.point == start and b.point == end and is_joined(a, b, messages) and b.tolerance == tolerance
+    }
+    :unobserved(:conflict(_)) => true
+    :unobserved(_) => (every each in messages { each.point.time != time })
       and every a in messages, b in messages {
-        if is_joined(a, b) { last < a.point.time or b.point.time < first }
+        if is_joined(a, b, messages) { not a.point.time < time < b.point.time }
       }
   }
 }
 
-// Whether an unobserved span has the cause that the messages give it, in a report that ends at
-// `until`. No span can meet two of these conditions.
-pub spec fn has_right_cause(span: Span, messages: [Message], until: Int) -> Bool {
-  :unobserved(cause) = span.known else return true
-  first = span.period.first
-  last = span.period.last
+// Whether an unobserved second has the cause that the messages give it. `agrees` settles which
+// seconds are conflicts, and no other can meet two of these conditions.
+pub spec fn has_right_cause(known: Knowledge, time: Int, messages: [Message], until: Int) -> Bool {
+  :unobserved(cause) = known else return true
   match cause {
-    :lost => (any each in messages { first_mentioned(each) <= first }) and any next in messages {
-      is_next(next, last, messages) and names_a_missing_one(next, messages)
+    :lost => (any each in messages { first_mentioned(each) <= time }) and any later in messages {
+      names_a_missing_one(later, messages)
+        and (speaks_for(later, time) or leads_up_to(later, time, messages))
     }
     :unmeasured => any a in messages, b in messages {
-      b.link == :gap(a.point.time) and a.point.time < first and last < b.point.time
+      b.link == :gap(a.point.time) and a.point.time < time < b.point.time
     }
-    :restart => (any each in messages { each.point.time < first })
-      and any next in messages { is_next(next, last, messages) and next.link == :first }
-    :unheard => messages.size > 0 and every each in messages { last < first_mentioned(each) }
-    :pending => any latest in messages {
-      is_latest(latest, messages) and latest.point.time < first and until < next_due(latest)
+    :restart => (any each in messages { each.point.time < time }) and any next in messages {
+      next.link == :first
+        and leads_up_to(next, time, messages)
+        and every each in messages { not time <= first_mentioned(each) < next.point.time }
     }
-    :silent => messages.is_empty() or any latest in messages {
-      is_latest(latest, messages) and latest.point.time < first and next_due(latest) <= until
-    }
+    :unheard => messages.size > 0 and every each in messages { time < first_mentioned(each) }
+    :pending =>
+      messages.size > 0 and is_after_all(time, messages) and not is_overdue(messages, until)
+    :silent => messages.is_empty() or is_after_all(time, messages) and is_overdue(messages, until)
+    :conflict(_) => true
+  }
+}
+
+pub spec fn speaks_for(sent: Message, time: Int) -> Bool {
+  time == sent.point.time or first_mentioned(sent) < time < sent.point.time
+}
+
+// Whether two different messages speak for a second, other than by both giving it the same level.
+pub spec fn dispute(a: Message, b: Message, time: Int) -> Bool {
+  a != b
+    and speaks_for(a, time)
+    and speaks_for(b, time)
+    and not (a.point.time == time and a.point == b.point)
+}
+
+pub spec fn is_disputed(time: Int, messages: [Message]) -> Bool {
+  any a in messages, b in messages { dispute(a, b, time) }
+}
+
+// Whether `known`, if it's a conflict, has the times of two messages that dispute the second.
+pub spec fn names_a_dispute(known: Knowledge, time: Int, messages: [Message]) -> Bool {
+  :unobserved(:conflict(times)) = known else return true
+  any a in messages, b in messages {
+    a.point.time == times.earlier and b.point.time == times.later and dispute(a, b, time)
   }
 }
 
@@ -135,9 +193,19 @@ pub spec fn first_mentioned(sent: Message) -> Int { sent.link.previous() else se
 // The second by which a monitor that's measuring sends another message.
 pub spec fn next_due(sent: Message) -> Int { sent.point.time + sent.heartbeat }
 
-// Whether `next` is the first of the messages after `time`.
-pub spec fn is_next(next: Message, time: Int, messages: [Message]) -> Bool {
-  time < next.point.time and every each in messages { not time < each.point.time < next.point.time }
+// Whether no message speaks for any second from `time` until `later` begins to.
+pub spec fn leads_up_to(later: Message, time: Int, messages: [Message]) -> Bool {
+  time < later.first_spoken() and every each in messages {
+    each.point.time < time or later.first_spoken() <= each.first_spoken()
+  }
+}
+
+pub spec fn is_after_all(time: Int, messages: [Message]) -> Bool {
+  every each in messages { each.point.time < time }
+}
+
+pub spec fn is_overdue(messages: [Message], until: Int) -> Bool {
+  any latest in messages { is_latest(latest, messages) and next_due(latest) <= until }
 }
 
 pub spec fn is_latest(latest: Message, messages: [Message]) -> Bool {
@@ -146,123 +214,123 @@ pub spec fn is_latest(latest: Message, messages: [Message]) -> Bool {
 
 pub spec fn names_a_missing_one(later: Message, messages: [Message]) -> Bool {
   later.link != :first and every each in messages {
-    not is_joined(each, later) and later.link != :gap(each.point.time)
+    not is_joined(each, later, messages) and later.link != :gap(each.point.time)
   }
 }
 
-pub spec fn is_joined(earlier: Message, later: Message) -> Bool {
-  later.link == :line(earlier.point.time, earlier.point.level)
-    or later.link == :line(earlier.point.time, none)
-}
-
-// Whether two messages differ about one second, or `later` skips over `earlier`.
-pub spec fn conflict(earlier: Message, later: Message) -> Bool {
-  earlier.point.time == later.point.time and earlier != later
-    or later.link.previous() is some(time) and time < earlier.point.time < later.point.time
-}
-
-// Sorts the messages by time, drops repeats, and fails if any two conflict.
-fn in_order(messages: [Message]) -> List<Message> {
-  claim if succeeds { is_ordered(result) }
-  claim if succeeds {
-    every each in result { messages.has(each) }
-  }
-
-  claim if succeeds {
-    every each in messages { result.has(each) }
-  }
-
-  claim if fails {
-    any a in messages, b in messages { conflict(a, b) }
-  }
-
-  var sorted = copy messages, ordered = List<Message>()
-  sorted.sort_by_int(each => each.point.time)
-  for at, later in sorted {
-    invariant every each in sorted[..at] { ordered.has(each) }
-    invariant if at == 0 { ordered.is_empty() } else { ordered.last() == sorted[at - 1] }
-
-    if ordered.last() is some(earlier) {
-      if later == earlier { continue }
-      time = earlier.point.time
-      if later.point.time == time or later.link.previous() is some(named) and named < time {
-        fail Conflict { earlier: time, later: later.point.time }
-      }
-    }
-
-    ordered.push(later)
-  }
-
-  ordered
-}
-
-spec fn is_ordered(messages: [Message]) -> Bool {
-  every i in 0..messages.size, j in 0..i {
-    messages[j].point.time < messages[i].point.time
-      and (messages[i].link.previous() is not some(named) or messages[j].point.time <= named)
-  }
-}
-
-fn spans_of(ordered: [Message], whole: Period) -> List<Span> {
-  proved require is_ordered(ordered)
-
-  claim covers(result, whole.first, whole.last)
-  claim every span in result { agrees(span, ordered) }
-  claim every span in result { has_right_cause(span, ordered, whole.last) }
-
-  earliest = ordered.first() else return [Span { period: whole, known: :unobserved(:silent) }]
-
-  // If the earliest message names one before it, that one was lost.
-  var spans = List<Span>()
-  mentioned = earliest.link.previous() else earliest.point.time
-  add_span(edit spans, whole, whole.first, mentioned - 1, :unobserved(:unheard))
-  add_span(edit spans, whole, mentioned, earliest.point.time - 1, :unobserved(:lost))
-
-  for at, earlier in ordered {
-    invariant covers(
-      spans,
-      whole.first,
-      if at < ordered.size { min(ordered[at].point.time - 1, whole.last) } else { whole.last },
-    )
-
-    time = earlier.point.time
-    add_span(edit spans, whole, time, time, :exact(earlier.point.level))
-    if ordered.get(at + 1) is some(later) {
-      add_span(edit spans, whole, time + 1, later.point.time - 1, between(earlier, later))
-    } else {
-      add_span(edit spans, whole, time + 1, whole.last, :unobserved(after(earlier, whole.last)))
-    }
-  }
-
-  spans
-}
-
-// Adds the part of `first..=last` that's inside the whole period, if there's any.
-fn add_span(edit spans: List<Span>, whole: Period, first: Int, last: Int, known: Knowledge) {
-  proved require if known is :line(start, end, _) { start.time < first and last < end.time }
-
-  from = max(first, whole.first)
-  to = min(last, whole.last)
-  if from <= to {
-    spans.push(Span { period: Period { first: from, last: to }, known })
-  }
-}
-
-// What's known of the seconds between two messages, when no other arrived between them.
-fn between(earlier: Message, later: Message) -> Knowledge {
+// An older encoder's line doesn't name the level that it starts from, so there has to be just one.
+pub spec fn is_joined(earlier: Message, later: Message, messages: [Message]) -> Bool {
   start = earlier.point
+  later.link == :line(start.time, start.level)
+    or later.link == :line(start.time, none)
+      and every each in messages { each.point.time != start.time or each.point == start }
+}
+
+// The span that `rest` starts with. It ends no later than where a message begins or ends.
+fn first_span(rest: Period, messages: [Message], speakers: Sweep, dated: Points) -> Span {
+  proved require speakers.is_at(rest.first, messages) and dated.are_of(messages)
+
+  claim result.period.first == rest.first and result.period.last <= rest.last
+  claim is_right(result, messages, rest.last)
+
+  time = rest.first
+  if speakers.latest is not some(latest) or latest.point.time < time {
+    return unspoken_span(rest, messages, speakers)
+  }
+
+  // A message's own second is judged apart from those before it.
+  end = latest.point.time
+  var period = rest.up_to(max(time, end - 1))
+  if speakers.next() is some(next) { period = period.up_to(next.first_spoken() - 1) }
+
+  // Several messages speak for these seconds.
+  if speakers.runner_up is some(other) and time <= other.point.time {
+    if time == end and dated.levels_at(time) is :one(level) {
+      return Span { period, known: :exact(level) }
+    }
+
+    times = Conflict { earlier: other.point.time, later: end }
+    return Span { period: period.up_to(other.point.time), known: :unobserved(:conflict(times)) }
+  }
+
+  if time == end { return Span { period, known: :exact(latest.point.level) } }
+  Span { period, known: leading_to(latest, speakers.runner_up?.point, dated) }
+}
+
+fn Period.up_to(self, last: Int) -> Period {
+  proved require @first <= last
+
+  Period { first: @first, last: min(@last, last) }
+}
+
+// The span that `rest` starts with, if no message speaks for its first second.
+fn unspoken_span(rest: Period, messages: [Message], speakers: Sweep) -> Span {
+  proved require speakers.is_at(rest.first, messages)
+  proved require speakers.latest is not some(latest) or latest.point.time < rest.first
+
+  claim result.period.first == rest.first and result.period.last <= rest.last
+  claim is_right(result, messages, rest.last)
+
+  next = speakers.next()
+    else return Span { period: rest, known: :unobserved(after(messages, rest.last)) }
+  mentioned = next.link.previous() else next.point.time
+  if speakers.latest is none and rest.first < mentioned {
+    return Span { period: rest.up_to(mentioned - 1), known: :unobserved(:unheard) }
+  }
+
+  // If the next message names one before it, that one was lost.
+  cause: Cause = if next.link == :first { :restart } else { :lost }
+  Span { period: rest.up_to(next.first_spoken() - 1), known: :unobserved(cause) }
+}
+
+// What's known of the seconds before a message, where no other speaks for them. A line
+// nearly always starts from `neighbor`, another message's point, so trying that saves a search.
+fn leading_to(later: Message, neighbor: Point?, dated: Points) -> Knowledge {
   match later.link {
-    :line(time, level) if time == start.time and (level is none or level == start.level) =>
-      :line(start, later.point, later.tolerance)
-    :gap(time) if time == start.time => :unobserved(:unmeasured)
-    :line(_, _) | :gap(_) => :unobserved(:lost)
-    :first => :unobserved(:restart)
+    :line(time, some(level))
+      if neighbor == Point { time, level } or dated.has(Point { time, level }) =>
+        :line(Point { time, level }, later.point, later.tolerance)
+    :line(time, none) if dated.levels_at(time) is :one(level) =>
+      :line(Point { time, level }, later.point, later.tolerance)
+    :gap(time) if dated.levels_at(time) != :missing => :unobserved(:unmeasured)
+    else => :unobserved(:lost)
   }
 }
 
 // Steady noise sends nothing for a while, too, so it's only silence once a heartbeat is missed.
-fn after(latest: Message, until: Second) -> Cause {
-  if until - latest.point.time >= latest.heartbeat { :silent } else { :pending }
+fn after(messages: [Message], until: Second) -> Cause {
+  claim result
+    == if messages.is_empty() or is_overdue(messages, until) { Cause.silent } else { Cause.pending }
+
+  latest = messages.max_by(each => each.point.time) else return :silent
+  time = latest.point.time
+  if messages.any(each => each.point.time == time and until - time >= each.heartbeat) {
+    :silent
+  } else {
+    :pending
+  }
+}
+
+// Neighboring seconds that are unobserved for the same cause make one span.
+fn add_span(edit spans: List<Span>, span: Span) {
+  proved require spans.last() is not some(last) or last.period.last < span.period.first
+
+  if spans.last() is some(last) and share_a_cause(last.known, span.known) {
+    spans[spans.size - 1] = Span {
+      ..last,
+      period: Period { first: last.period.first, last: span.period.last },
+    }
+  } else {
+    spans.push(span)
+  }
+}
+
+fn share_a_cause(a: Knowledge, b: Knowledge) -> Bool {
+  match (a, b) {
+    (:unobserved(:conflict(_)), :unobserved(:conflict(_))) => true
+    (:unobserved(one), :unobserved(other)) => one == other
+    else => false
+  }
 }
 
 // A reconstructed level. The reading was from `low` to `high`, including both.

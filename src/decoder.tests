@@ -52,10 +52,40 @@ test "each end of the period has its own default, whatever order the messages ar
   expect period_of([], 5, none) is none and period_of([], none, 5) is none
 }
 
-test "messages that can't be from one monitor are refused" {
-  other =
-    each(message_at(10, :line(9, 500)), message_at(11, :line(9, 500)), message_at(20, :gap(9)))
-  expect decode([message_at(10, :first), other], middle) fails Conflict { earlier: 10, .. }
+test "messages that can't be from one monitor make a conflict" {
+  louder = Message { ..message_at(10, :first), point: Point { time: 10, level: 501 } }
+  other = each(louder, message_at(11, :line(9, 500)), message_at(20, :gap(9)))
+  times = Conflict { earlier: 10, later: other.point.time }
+  expect decode([message_at(10, :first), other], Period { first: 10, last: 10 })
+    == [span(10, 10, :unobserved(:conflict(times)))]
+}
+
+test "different messages that give a second the same level don't conflict" {
+  expect decode([message_at(10, :first), message_at(10, :line(9, 500))], Period {
+    first: 10,
+    last: 10,
+  }) == [span(10, 10, :exact(500))]
+}
+
+test "a line can start from a second with two levels, unless it's an older encoder's" {
+  louder = Message { ..message_at(10, :first), point: Point { time: 10, level: 501 } }
+  (link, known) = each(
+    (Link.line(10, 501), Knowledge.line(louder.point, point(20), 10)),
+    (Link.line(10, 502), Knowledge.unobserved(:lost)),
+    (Link.line(10, none), Knowledge.unobserved(:lost)),
+    (Link.gap(10), Knowledge.unobserved(:unmeasured)),
+  )
+  expect decode([message_at(10, :first), louder, message_at(20, link)], middle)
+    == [span(11, 19, known)]
+}
+
+test "where a loss and a restart both fit, it's a loss" {
+  messages = [
+    message_at(10, :first),
+    message_at(20, :first),
+    message_at(each(20, 25), :gap(each(15, 19))),
+  ]
+  expect decode(messages, middle) == [span(11, 19, :unobserved(:lost))]
 }
 
 const all_time = Period { first: units.first_second, last: units.last_second }
@@ -162,12 +192,12 @@ test "restarts and losses never mislead, even if the clock goes back" (
   fates: [Fate; 11],
 ) {
   history = history_of(runs)
-  found = estimates(deliver(history.sent, fates)) catch _ {
-    expect not history.has_steady_clock()
-    return
+  received = deliver(history.sent, fates)
+  if history.has_steady_clock() {
+    expect decode(received, all_time).all(part => part.known is not :unobserved(:conflict(_)))
   }
 
-  for time, estimate in found {
+  for time, estimate in estimates(received) {
     expect history.readings.any(
       reading => reading.point.time == time and is_true_to(reading, estimate)
     )
@@ -312,7 +342,7 @@ test "any log is decoded, and each second is what a slow model makes of it" (
     expect part.period.first == whole.first + answers.size
     var answer = Answer.known(part.known)
     if part.known is :unobserved(cause) {
-      answer = :cause(cause.name)
+      answer = :cause(cause.name())
 
       // Neighboring seconds with one cause make one period.
       expect answers.last() != answer

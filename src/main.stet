@@ -139,12 +139,9 @@ fn decode(file: cli.File?, options: Decode) -> u8 {
     any decoder.decode(_, _) returned spans { io.printed() == tables_of(spans, options.only) }
   }
 
-  // It only refuses for unreadable input, an empty period or a conflict.
+  // It only refuses for unreadable input or an empty period.
   claim if result == exit_cannot_run {
-    io.reader_or_stdin failed _
-      or io.Reader.read_until failed _
-      or decoder.period_of returned none
-      or decoder.decode failed _
+    io.reader_or_stdin failed _ or io.Reader.read_until failed _ or decoder.period_of returned none
   }
 
   claim before decoder.decode(received, whole) {
@@ -156,7 +153,7 @@ fn decode(file: cli.File?, options: Decode) -> u8 {
 
   // A message needs no line ending, since its checksum shows whether it's whole.
   var messages = List<Message>()
-  exit_code = read_lines(file, (line, _) => {
+  var exit_code = read_lines(file, (line, _) => {
     messages.push(message.parse(line) else return "the message is damaged, and counts as lost")
     none
   })
@@ -171,14 +168,26 @@ fn decode(file: cli.File?, options: Decode) -> u8 {
     "there's no period to report on. Give --from, and an --until that isn't before it",
   )
 
-  spans = decoder.decode(messages, period) catch conflict {
-    times = "{units.time_text(conflict.earlier)} and {units.time_text(conflict.later)}"
-    return complain(exit_cannot_run, "the messages for {times} conflict")
-  }
-
+  spans = decoder.decode(messages, period)
+  exit_code = max(exit_code, report_conflicts(spans))
   if options.only != :unobserved { report.print_series(spans) }
   if options.only is none { Console.print("") }
   if options.only != :series { report.print_unobserved(spans) }
+  exit_code
+}
+
+// Names two messages for each period of conflict, and returns the exit code.
+fn report_conflicts(spans: [decoder.Span]) -> u8 {
+  claim result
+    == if spans.any(span => span.known is :unobserved(:conflict(_))) { exit_bad_input } else { 0 }
+
+  var exit_code: u8 = 0
+  for span in spans {
+    :unobserved(:conflict(conflict)) = span.known else continue
+    times = "{units.time_text(conflict.earlier)} and {units.time_text(conflict.later)}"
+    exit_code = complain(exit_bad_input, "the messages for {times} conflict")
+  }
+
   exit_code
 }
 

@@ -208,13 +208,22 @@ test "a report with no seconds in it is refused" with scenarios {
   })
 }
 
+fn conflict(earlier: Str, later: Str) -> Text {
+  "noise: the messages for 2027-01-07T22:{earlier} and 2027-01-07T22:{later} conflict\n"
+}
+
 test "two monitors' messages aren't decoded as one" with scenarios {
   with_tool(() => {
     other = run_command("encode", input: rows(["00:01Z,40.0"])).stdout
-    expect run_command("decode", input: truck_messages() + other) == CommandResult {
-      exit_code: 2,
-      stderr: "noise: the messages for 2027-01-07T22:00:01Z and 2027-01-07T22:00:03Z conflict\n",
-    }
+    restarted = run_command("encode", input: rows(["00:04Z,40.0"])).stdout
+    expect run_command("decode --only unobserved", input: truck_messages() + other + restarted)
+      == CommandResult {
+        exit_code: 1,
+        stdout: unobserved_heading + rows([
+          "00:01Z,2027-01-07T22:00:01Z,1,conflict", "00:04Z,2027-01-07T22:00:04Z,1,conflict",
+        ]),
+        stderr: conflict("00:01Z", "00:03Z") + conflict("00:04Z", "00:04Z"),
+      }
   })
 }
 
@@ -494,5 +503,59 @@ test "a reading that a restart sent again is shown once" with scenarios {
   with_tool(() => {
     expect run_command("decode", input: input)
       == CommandResult { stdout: "{series_heading}{series}\n{unobserved_heading}" }
+  })
+}
+
+const clock_turned_back = rows([
+  "00:00Z,60.0,start,first,1.0,300,e04994f7",
+  "00:04Z,60.0,end,line:4:60.0,1.0,300,3607fbd9",
+  "00:03Z,70.0,start,first,1.0,300,d2f8dc13",
+  "00:07Z,70.0,end,line:4:70.0,1.0,300,bf3f73d8",
+])
+
+const after_the_conflict =
+  rows(["00:05Z,70.0,69.0,71.0", "00:06Z,70.0,69.0,71.0", "00:07Z,70.0,70.0,70.0"])
+
+test "a conflict costs just its own seconds, and is reported with either table" with scenarios {
+  before =
+    rows(["00:00Z,60.0,60.0,60.0", "00:01Z,60.0,59.0,61.0", "00:02Z,60.0,59.0,61.0", "00:03Z,,,"])
+  series = series_heading + before + after_the_conflict
+  unobserved = unobserved_heading + rows(["00:03Z,2027-01-07T22:00:04Z,2,conflict"])
+  with_tool(() => {
+    for (command, stdout) in [
+      ("decode", "{series}\n{unobserved}"),
+      ("decode --only series", series),
+      ("decode --only unobserved", unobserved),
+    ] {
+      expect run_command(command, input: clock_turned_back)
+        == CommandResult { exit_code: 1, stdout, stderr: conflict("00:03Z", "00:04Z") }
+    }
+  })
+}
+
+test "a conflict outside the period isn't reported" with scenarios {
+  with_tool(() => {
+    expect run_command("decode --from 2027-01-07T22:00:05Z", input: clock_turned_back)
+      == CommandResult { stdout: "{series_heading}{after_the_conflict}\n{unobserved_heading}" }
+    expect unobserved_rows(clock_turned_back, "--until 2027-01-07T22:00:02Z") == ""
+
+    // The messages that are named conflict inside the period.
+    expect run_command("decode --from 2027-01-07T22:00:04Z", input: clock_turned_back).stderr
+      == conflict("00:04Z", "00:07Z")
+  })
+}
+
+test "of the messages for the latest second, the shortest heartbeat decides silence"
+    with scenarios {
+  input = rows([
+    "00:00Z,60.0,start,first,1.0,300,e04994f7",
+    "00:02Z,60.0,end,line:2:60.0,1.0,300,e895c289",
+    "00:02Z,65.0,start,first,1.0,10,ffe24731",
+  ])
+  stdout = unobserved_heading
+    + rows(["00:02Z,2027-01-07T22:00:02Z,1,conflict", "00:03Z,2027-01-07T22:00:12Z,10,silent"])
+  with_tool(() => {
+    expect run_command("decode --until 2027-01-07T22:00:12Z --only unobserved", input: input)
+      == CommandResult { exit_code: 1, stdout, stderr: conflict("00:02Z", "00:02Z") }
   })
 }

@@ -45,6 +45,11 @@ pub data Message {
   heartbeat: Heartbeat,
 } where (if link.previous() is some(time) { time < point.time } else { true })
 
+// A message speaks for the seconds from this one to its own.
+pub fn Message.first_spoken(self) -> Second {
+  if @link.previous() is some(time) { time + 1 } else { @point.time }
+}
+
 pub fn Message.to_line(self) -> Text {
   link = match @link {
     :first => "first"

@@ -47,16 +47,14 @@ pub proof fn losses_never_mislead(
 ) {
   require came_from(received, runs)
 
-  claim if decoder.decode(received, whole) returns spans {
-    every span in spans {
-      if span.period.first <= time <= span.period.last and span.estimate(time) is some(estimate) {
-        any run in runs { is_faithful_to(run, time, estimate) }
-      }
+  claim every span in decoder.decode(received, whole) {
+    if span.period.first <= time <= span.period.last and span.estimate(time) is some(estimate) {
+      any run in runs { is_faithful_to(run, time, estimate) }
     }
   }
 
   prove every span: Span {
-    if decoder.agrees(span, received)
+    if decoder.agrees(span.known, time, received)
         and span.period.first <= time <= span.period.last
         and span.estimate(time) is some(estimate) {
       any run in runs { is_faithful_to(run, time, estimate) }
@@ -78,15 +76,13 @@ pub proof fn levels_obey_the_controls(
     any station in stations { station.encoder.sent.has(each) }
   }
 
-  claim if decoder.decode(received, whole) returns spans {
-    every span in spans {
-      if span.period.first <= time <= span.period.last and span.estimate(time) is some(estimate) {
-        any station in stations {
-          station.encoder.readings.get(time) is some(reading)
-            and (estimate.level - reading.point.level).abs()
-              <= monitor.tolerance_in_force(station.heard, station.schedule.promised, time)
-              <= station.schedule.promised
-        }
+  claim every span in decoder.decode(received, whole) {
+    if span.period.first <= time <= span.period.last and span.estimate(time) is some(estimate) {
+      any station in stations {
+        station.encoder.readings.get(time) is some(reading)
+          and (estimate.level - reading.point.level).abs()
+            <= monitor.tolerance_in_force(station.heard, station.schedule.promised, time)
+            <= station.schedule.promised
       }
     }
   }
@@ -96,13 +92,24 @@ pub proof fn levels_obey_the_controls(
   losses_never_mislead(runs, received, whole, time)
 }
 
-// Restarts and losses alone never get a log refused.
-pub proof fn decoding_succeeds(runs: [Encoder], received: [Message], whole: Period) {
+// A second is called a conflict just when messages dispute it, whatever the log.
+pub proof fn conflicts_are_disputes(received: [Message], whole: Period, time: Second) {
+  claim every span in decoder.decode(received, whole) {
+    if span.period.first <= time <= span.period.last {
+      (span.known is :unobserved(:conflict(_))) == decoder.is_disputed(time, received)
+    }
+  }
+}
+
+// Restarts and losses alone never make a conflict.
+pub proof fn no_false_conflict(runs: [Encoder], received: [Message], whole: Period) {
   require came_from(received, runs), follow_one_another(runs)
 
-  claim decoder.decode(received, whole) succeeds
+  claim every span in decoder.decode(received, whole) {
+    span.known is not :unobserved(:conflict(_))
+  }
 
-  runs_never_conflict(runs)
+  runs_never_overlap(runs)
 }
 
 // No line passes over a message that was sent, whether or not that message arrived.
@@ -113,26 +120,26 @@ pub proof fn no_line_crosses_a_message(runs: [Encoder], received: [Message], who
     if span.known is :line(start, end, _) { not start.time < each.point.time < end.time }
   }
 
-  runs_never_conflict(runs)
+  runs_never_overlap(runs)
 }
 
-// If all of a run's messages arrive, none of its readings is in an unobserved period, whatever
-// became of the other runs. If the run was cut off, that holds as far as its last message.
+// If all of a run's messages arrive, none of its readings is in an unobserved period, unless
+// another run disputes it. If the run was cut off, that holds as far as its last message.
 pub proof fn no_loss_no_gap(run: Encoder, received: [Message], whole: Period, time: Second) {
   require run.readings.has(time)
   require run.has_sent_all() or run.sent.last() is some(last) and time <= last.point.time
   require every each in run.sent { received.has(each) }
 
-  claim if decoder.decode(received, whole) returns spans {
-    every span in spans {
-      if span.period.first <= time <= span.period.last { span.estimate(time) is not none }
+  claim every span in decoder.decode(received, whole) {
+    if span.period.first <= time <= span.period.last {
+      span.estimate(time) is not none or decoder.is_disputed(time, received)
     }
   }
 
   at = first_at_or_after(run.sent, time)
   prove received.has(run.sent[at])
   if run.sent[at].point.time != time {
-    prove at > 0 and decoder.is_joined(run.sent[at - 1], run.sent[at])
+    prove at > 0 and decoder.is_joined(run.sent[at - 1], run.sent[at], received)
 
     // Both ends of the line over this second arrived.
     prove received.has(run.sent[at - 1])
@@ -148,8 +155,8 @@ pub proof fn default_period_has_every_reading(run: Encoder, received: [Message],
   claim decoder.period_of(received, none, none) is some(whole) and whole.first <= time <= whole.last
 }
 
-// A monitor that measured up to the end of the report, and whose latest message arrived, is never
-// called silent, however steady the noise was and whatever else was lost.
+// A monitor that took readings up to the end of the report, and whose latest message arrived, is
+// never called silent, however steady the noise was and whatever else was lost.
 pub proof fn steady_noise_is_not_silence(
   runs: [Encoder],
   run: Encoder,
@@ -162,19 +169,22 @@ pub proof fn steady_noise_is_not_silence(
 
   claim every span in decoder.decode(received, whole) { span.known != :unobserved(:silent) }
 
-  runs_never_conflict(runs)
+  // The latest message is the run's own, or else it's past the end of the report.
+  if run.sent.last() is some(last) and run.latest() is some(time) {
+    no_other_run_between(runs, run, last.point.time, time)
+  }
+
+  // Either way, no sign of life is due yet.
+  prove not decoder.is_overdue(received, whole.last)
 }
 
 // Once a sign of life is overdue, all of the time since the latest message is called silent.
 pub proof fn silence_is_noticed(received: [Message], latest: Message, whole: Period) {
-  require received.has(latest),
-    every each in received { each == latest or each.point.time < latest.point.time }
+  require received.has(latest), every each in received { each.point.time <= latest.point.time }
   require latest.point.time + latest.heartbeat <= whole.last
 
-  claim if decoder.decode(received, whole) returns spans {
-    every span in spans {
-      if latest.point.time < span.period.last { span.known == :unobserved(:silent) }
-    }
+  claim every span in decoder.decode(received, whole) {
+    if latest.point.time < span.period.last { span.known == :unobserved(:silent) }
   }
 }
 
@@ -183,9 +193,7 @@ pub proof fn no_false_loss(runs: [Encoder], received: [Message], whole: Period) 
   require came_from(received, runs)
   require every run in runs, each in run.sent { received.has(each) }
 
-  claim if decoder.decode(received, whole) returns spans {
-    every span in spans { span.known != :unobserved(:lost) }
-  }
+  claim every span in decoder.decode(received, whole) { span.known != :unobserved(:lost) }
 
   prove every run in runs, i in 0..run.sent.size {
     not decoder.names_a_missing_one(run.sent[i], received)
@@ -203,7 +211,7 @@ pub proof fn unmeasured_is_true(runs: [Encoder], received: [Message], whole: Per
     if span.period.first <= time <= span.period.last { span.known != :unobserved(:unmeasured) }
   }
 
-  runs_never_conflict(runs)
+  runs_never_overlap(runs)
   prove every run in runs, each in run.sent {
     if each.link is :gap(start) { not start < time < each.point.time }
   }
@@ -215,11 +223,11 @@ pub proof fn no_false_restart(run: Encoder, received: [Message], whole: Period) 
 
   claim every span in decoder.decode(received, whole) { span.known != :unobserved(:restart) }
 
-  never_conflicts(run.sent)
+  never_overlaps(run.sent)
 }
 
 proof fn span_is_faithful(runs: [Encoder], received: [Message], span: Span, time: Second) {
-  require came_from(received, runs), decoder.agrees(span, received)
+  require came_from(received, runs), decoder.agrees(span.known, time, received)
 
   claim if span.period.first <= time <= span.period.last and span.estimate(time) is some(estimate) {
     any run in runs { is_faithful_to(run, time, estimate) }
@@ -232,19 +240,37 @@ proof fn span_is_faithful(runs: [Encoder], received: [Message], span: Span, time
   }
 }
 
-proof fn runs_never_conflict(runs: [Encoder]) {
+// Whether two different messages are dated the same second, or `later` skips over `earlier`.
+spec fn overlap(earlier: Message, later: Message) -> Bool {
+  earlier.point.time == later.point.time and earlier != later
+    or later.link.previous() is some(time) and time < earlier.point.time < later.point.time
+}
+
+proof fn runs_never_overlap(runs: [Encoder]) {
   require follow_one_another(runs)
 
-  claim every one in runs, other in runs, a in one.sent, b in other.sent {
-    not decoder.conflict(a, b)
-  }
+  claim every one in runs, other in runs, a in one.sent, b in other.sent { not overlap(a, b) }
 
   prove every i in 0..runs.size, j in 0..runs.size {
-    every a in runs[i].sent, b in runs[j].sent { not decoder.conflict(a, b) }
+    every a in runs[i].sent, b in runs[j].sent { not overlap(a, b) }
   } by {
-    never_conflicts(runs[i].sent)
+    never_overlaps(runs[i].sent)
     mentions_only_readings(runs[i])
     mentions_only_readings(runs[j])
+  }
+}
+
+proof fn no_other_run_between(runs: [Encoder], run: Encoder, first: Second, last: Second) {
+  require follow_one_another(runs), runs.has(run), run.readings.has(first), run.readings.has(last)
+
+  claim every other in runs, each in other.sent {
+    if first <= each.point.time <= last { run.sent.has(each) }
+  }
+
+  prove every i in 0..runs.size {
+    every each in runs[i].sent { runs[i].readings.has(each.point.time) }
+  } by {
+    mentions_only_readings(runs[i])
   }
 }
 
@@ -255,10 +281,10 @@ proof fn mentions_only_readings(run: Encoder) {
   }
 }
 
-proof fn never_conflicts(sent: [Message]) {
+proof fn never_overlaps(sent: [Message]) {
   require encoder.is_chain(sent)
 
-  claim every a in sent, b in sent { not decoder.conflict(a, b) }
+  claim every a in sent, b in sent { not overlap(a, b) }
 
   prove every i in 0..sent.size, j in 0..i {
     sent[j].point.time <= sent[i - 1].point.time < sent[i].point.time

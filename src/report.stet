@@ -56,20 +56,17 @@ pub spec fn times_listed(spans: [Span], time: Int) -> Int {
 
 // Each second of the period is in just one row of one table, and no other second is in any.
 pub proof fn each_second_is_listed_once(received: [Message], whole: Period, time: Second) {
-  claim if decoder.decode(received, whole) returns spans {
-    times_listed(spans, time) == if whole.first <= time <= whole.last { 1 } else { 0 }
-  }
+  claim times_listed(decoder.decode(received, whole), time)
+    == if whole.first <= time <= whole.last { 1 } else { 0 }
 
-  if decoder.decode(received, whole) returns spans {
-    listed_once(spans, whole.first, whole.last, time)
-  }
+  listed_once(decoder.decode(received, whole), whole.first, whole.last, time)
 }
 
 // The series is in order of time, so a row with no levels breaks a plot where it should.
 pub proof fn series_is_in_order(received: [Message], whole: Period) {
-  claim if decoder.decode(received, whole) returns spans { is_rising(series_rows(spans)) }
+  claim is_rising(series_rows(decoder.decode(received, whole)))
 
-  if decoder.decode(received, whole) returns spans { series_rises(spans, whole.first, whole.last) }
+  series_rises(decoder.decode(received, whole), whole.first, whole.last)
 }
 
 pub spec fn is_rising(rows: [SeriesRow]) -> Bool {
@@ -130,5 +127,5 @@ fn SeriesRow.to_line(self) -> Text {
 
 fn UnobservedRow.to_line(self) -> Text {
   Period { first, last } = @period
-  "{time_text(first)},{time_text(last)},{last - first + 1},{@cause.name}"
+  "{time_text(first)},{time_text(last)},{last - first + 1},{@cause.name()}"
 }
