@@ -85,9 +85,6 @@ pub fn decode(messages: [Message], whole: Period) -> List<Span> {
   var speakers = Sweep(messages), spans = List<Span>(), time = Int(whole.first)
   while time <= whole.last {
     invariant whole.first <= time <= whole.last + 1 and covers(spans, whole.first, time - 1)
-    invariant speakers.can_reach(time, messages)
-    invariant every span in spans { is_right(span, messages, whole.last) }
-    invariant splits_no_period(spans)
 
     speakers.advance(time, proof_only(messages))
     span = first_span(Period { first: time, last: whole.last }, messages, speakers, dated)

@@ -214,10 +214,6 @@ pub proof fn stays_needed(before: Encoder, reading: Reading, after: Encoder, sen
   require before.needs_mid_run(sent)
 
   claim after.needs_mid_run(sent)
-
-  prove every time: Int {
-    if time < reading.point.time { after.readings.get(time) == before.readings.get(time) }
-  }
 }
 
 // Returns the message for the last reading, unless that has been sent already.

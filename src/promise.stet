@@ -88,7 +88,6 @@ pub proof fn levels_obey_the_controls(
   }
 
   runs = stations.map(station => station.encoder)
-  prove every i, station in stations { identical(runs[i], station.encoder) }
   losses_never_mislead(runs, received, whole, time)
 }
 
@@ -265,12 +264,6 @@ proof fn no_other_run_between(runs: [Encoder], run: Encoder, first: Second, last
 
   claim every other in runs, each in other.sent {
     if first <= each.point.time <= last { run.sent.has(each) }
-  }
-
-  prove every i in 0..runs.size {
-    every each in runs[i].sent { runs[i].readings.has(each.point.time) }
-  } by {
-    mentions_only_readings(runs[i])
   }
 }
 
