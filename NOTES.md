@@ -1,8 +1,7 @@
 # Notes
 
 ## Open questions about the spec
-- **Should a `gap` message dispute another run's readings?** It does, since a message speaks for all the seconds back to the one that its link names. So if a reading dated 2072 does get sent, as a run's last or by a clock that stays wrong, everything that the monitor measures after its restart is `conflict` until that message is taken out of the log. Standard error names it. Letting readings outrank a gap would keep the report, but would hide some mixed logs.
-- **When do `lost` and `restart` both fit?** Taken as whenever the next message is a run's first, and any message names a missing one that's dated in the unobserved period. The one that names it needn't be the next by date. A second that just one message speaks for goes by that message, and is never `restart`.
+- **What's the row for a stretch that runs past the years 0 to 9999?** The ticket wants the whole stretch, but RFC 3339 can't write its end, even in UTC. Taken as stopping at the first or last second that can be written, since no reading can be dated beyond those. `seconds` and `least` go by that shorter stretch.
 
 ## What must always hold
 1. With no losses, every second that was measured, and that messages don't dispute, is reconstructed within the tolerance then in force, in whole tenths of a decibel. If a run is cut off, that holds as far as its last message.
@@ -13,9 +12,12 @@
 6. No message is wasted: each one is needed by the line, a loud reading, a sign of life, a change of tolerance, or the start or end of a run of readings.
 7. Readings in order are all taken. One stray reading among them, dated more than a minute ahead of both its neighbors, changes no message.
 8. No log is refused for what its messages say. A second is `conflict` just when messages dispute it, so never if no restart repeats a second or turns the clock back.
+9. The Leq of the readings really taken at a row's observed seconds is from `low` to `high`, to a millionth of a decibel.
+10. Whatever is lost, a stretch that kept its limit is never `over`, and no event is listed that didn't happen.
+11. Each second of the report period is in just one row of `assess`, and is observed just when `decode` gives it a level.
 
 ## Other rules
-- Times are whole seconds, and are printed in UTC. A reading in a leap second is reported and skipped, even if it's loud, since the series has no row for it. In a control or an option, a leap second means the second after it.
+- Times are whole seconds. Only the tables of `assess` give them in local time, and all else is in UTC, including its complaints. A reading in a leap second is reported and skipped, even if it's loud, since the series has no row for it. In a control or an option, a leap second means the second after it.
 - Levels run from -999.9 to 999.9 dB. A finer level than a tenth is refused, and not rounded.
 - A line's level is rounded to the nearest tenth, with a half rounding up, and the tolerance applies to the rounded level.
 - No line is drawn over a second that the readings skip. It's listed as unobserved, and the readings on both sides are sent.
@@ -34,5 +36,11 @@
 - A report ends at the latest message, unless `--until` says otherwise. The decoder doesn't read the clock.
 - Signs of life are driven by the readings. A monitor whose meter has stopped looks `silent` until it measures again, and that period then shows as `unmeasured`.
 - If a new run's first message is lost, the whole period since the old run's last message is `lost`, and not `restart`. So is the period before a line that names a level that no message at its start has.
+- A `gap` message disputes another run's readings in the time that it spans. So once a reading dated 2072 is sent, all that's measured after a restart is `conflict`, until that message is taken out of the log.
+- An unobserved period before a run's first message is `lost`, and not `restart`, if any message names a missing one that's dated in it. That needn't be the next message by date. A second that just one message speaks for goes by that message, and is never `restart`.
 - Messages don't name their monitor, so two monitors' logs that are mixed only show as conflicts. They take about as long to decode as one log of that size.
 - The two messages that are named for a `conflict` period dispute its first second in the report. Their times may be the same.
+- `assess` writes a time in UTC, with `+00:00`, if the zone's offset isn't whole minutes or the local year is outside 0 to 9999. Its period still goes by the local clock.
+- A zone's name has to be spelled as IANA does, capitals included. Old names such as `US/Eastern` work too.
+- With `--by hour`, a change of offset in the middle of an hour splits that hour's row. A change of just the zone's abbreviation doesn't.
+- An event that's under way when the report period starts counts as beginning at its first second in the period.
