@@ -151,29 +151,38 @@ fn decode(file: cli.File?, options: Decode) -> u8 {
   // It decodes all of the messages that it could read, and no others.
   claim before decoder.decode(received, _) { are_all_parsed(received) }
 
+  log = decode_log(file, options.from, options.until) else return exit_cannot_run
+  if options.only != :unobserved { report.print_series(log.spans) }
+  if options.only is none { Console.print("") }
+  if options.only != :series { report.print_unobserved(log.spans) }
+  log.exit_code
+}
+
+data DecodedLog { whole: decoder.Period, spans: List<decoder.Span>, exit_code: u8 }
+
+// Reads a log, and reports what's wrong with it. Returns none if no report can be made.
+fn decode_log(file: cli.File?, from: TimeOption?, until: TimeOption?) -> DecodedLog? {
   // A message needs no line ending, since its checksum shows whether it's whole.
   var messages = List<Message>()
-  var exit_code = read_lines(file, (line, _) => {
+  exit_code = read_lines(file, (line, _) => {
     messages.push(message.parse(line) else return "the message is damaged, and counts as lost")
     none
   })
 
-  if exit_code == exit_cannot_run { return exit_code }
+  if exit_code == exit_cannot_run { return none }
 
   // Empty tables would look as if nothing had been missed.
-  from = options.from?.seconds()
-  until = options.until?.seconds()
-  period = decoder.period_of(messages, from, until) else return complain(
-    exit_cannot_run,
-    "there's no period to report on. Give --from, and an --until that isn't before it",
-  )
+  whole = decoder.period_of(messages, from?.seconds(), until?.seconds()) else {
+    _ = complain(
+      exit_cannot_run,
+      "there's no period to report on. Give --from, and an --until that isn't before it",
+    )
+    return none
+  }
 
-  spans = decoder.decode(messages, period)
-  exit_code = max(exit_code, report_conflicts(spans))
-  if options.only != :unobserved { report.print_series(spans) }
-  if options.only is none { Console.print("") }
-  if options.only != :series { report.print_unobserved(spans) }
-  exit_code
+  spans = decoder.decode(messages, whole)
+  conflicts_code = report_conflicts(spans)
+  DecodedLog { whole, spans, exit_code: max(exit_code, conflicts_code) }
 }
 
 // Names two messages for each period of conflict, and returns the exit code.
