@@ -16,7 +16,8 @@ pub type Level = Int where -9999 <= it <= 9999
 pub type Tolerance = Int where 0 <= it <= 9999
 
 // A level plus or minus a tolerance.
-pub type Bound = Int where -19_998 <= it <= 19_998
+pub type Bound = Int where -max_bound <= it <= max_bound
+pub const max_bound = 19_998
 
 pub type Decibels = Decimal(1)
 
