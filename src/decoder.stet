@@ -38,6 +38,8 @@ pub type Knowledge =
 // The seconds from `first` to `last`, including both.
 pub data Period { first: Second, last: Second } where first <= last
 
+pub fn Period.seconds(self) -> Int { @last - @first + 1 }
+
 // A line's span leaves out its two ends, which are exact.
 pub data Span { period: Period, known: Knowledge }
   where (if known is :line(start, end, _) {
