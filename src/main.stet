@@ -4,8 +4,12 @@ must only panic explicitly
 import cli
 import io
 import system
+import tzdata
+import ./assessment { Rules }
+import ./calendar { Calendar, Division }
 import ./decoder
 import ./encoder { Settings }
+import ./events
 import ./message { Heartbeat, Message }
 import ./monitor { Monitor }
 import ./report
@@ -15,6 +19,7 @@ import ./units { Decibels }
 type Command =
   | encode(file: cli.File?, Encode)  // turn lines of TIME,LEVEL and TIME,tolerance,DB into messages
   | decode(file: cli.File?, Decode)  // turn messages into a series and its unobserved periods
+  | assess(file: cli.File?, Assess)  // turn messages into Leq by local time and a list of events
 
 data Encode {
   tolerance: ToleranceOption = 1.0,  // the most that a reconstructed level may be off by
@@ -25,19 +30,49 @@ data Encode {
 data Decode {
   from: TimeOption?,   // the first second to report on (by default, the first that's mentioned)
   until: TimeOption?,  // the last second to report on (by default, that of the last message)
-  only: Table?,        // print just one of the two tables
+  only: DecodeTable?,  // print just one of the two tables
 }
 
-type Table = series | unobserved
+data Assess {
+  from: TimeOption?,  // the first second to report on (by default, the first that's mentioned)
+  until: TimeOption?,  // the last second to report on (by default, that of the last message)
+  zone: ZoneOption = "UTC",  // the time zone, by its IANA name
+  by: Division = :period,  // give a row to each day and night, or to each hour
+  day: calendar.StartHour = 7,  // the hour that the day begins at
+  night: calendar.StartHour = 23,  // the hour that the night begins at
+  day_limit: LevelOption?,  // the most that Leq may be by day
+  night_limit: LevelOption?,  // the most that Leq may be by night
+  coverage: assessment.Percent = 90,  // a row is incomplete if less of it was observed
+  above: LevelOption = 85.0,  // an event's seconds are surely above this
+  only: AssessTable?,  // print just one of the two tables
+} where day < night, "--day has to be earlier than --night"
+
+type DecodeTable = series | unobserved
+type AssessTable = levels | events
 
 Command is cli.Cli
 Encode is cli.Cli { tolerance as "--tolerance DB", threshold as "--threshold DB" }
 Decode is cli.Cli { only as "--only" }
 
+Assess is cli.Cli {
+  zone as "--zone NAME",
+  by as "--by",
+  day as "--day HOUR",
+  night as "--night HOUR",
+  day_limit as "--day-limit DB",
+  night_limit as "--night-limit DB",
+  coverage as "--coverage PERCENT",
+  above as "--above DB",
+  only as "--only"
+}
+
 type ToleranceOption = Decibels where 0 <= it <= 999.9, "has to be from 0 to 999.9"
 type LevelOption = Decibels where -999.9 <= it <= 999.9, "has to be from -999.9 to 999.9"
 
 type TimeOption = Moment where units.to_second(it) is not none, "has to be in whole seconds"
+
+type ZoneOption = Text
+  where tzdata.load(it) is not none, "has to be an IANA name, such as Europe/Berlin"
 
 type HeartbeatOption = Duration
   where it.micros() % 1_000_000 == 0 and Heartbeat.of(it.seconds()) is not none,
@@ -122,7 +157,7 @@ spec fn follows_options(station: Monitor, options: Encode) -> Bool {
     and station.encoder.settings.heartbeat == options.heartbeat.seconds()
 }
 
-spec fn tables_of(spans: [decoder.Span], only: Table?) -> [u8] {
+spec fn tables_of(spans: [decoder.Span], only: DecodeTable?) -> [u8] {
   series = report.series_table(report.series_rows(spans))
   unobserved = report.unobserved_table(report.unobserved_rows(spans))
   match only {
@@ -156,6 +191,26 @@ fn decode(file: cli.File?, options: Decode) -> u8 {
   if options.only is none { Console.print("") }
   if options.only != :series { report.print_unobserved(log.spans) }
   log.exit_code
+}
+
+fn assess(file: cli.File?, options: Assess) -> u8 {
+  log = decode_log(file, options.from, options.until) else return exit_cannot_run
+  rules = options.rules()
+  found = events.find(log.spans, options.above.units)
+  if options.only != :events { report.print_levels(log.whole, log.spans, found, rules) }
+  if options.only is none { Console.print("") }
+  if options.only != :levels { report.print_events(found, rules.calendar) }
+  log.exit_code
+}
+
+fn Assess.rules(self) -> Rules {
+  zone = tzdata.load(@zone) else panic("a ZoneOption names a zone")
+  Rules {
+    calendar: Calendar { zone, day: @day, night: @night, by: @by },
+    day_limit: @day_limit?.units,
+    night_limit: @night_limit?.units,
+    coverage: @coverage,
+  }
 }
 
 data DecodedLog { whole: decoder.Period, spans: List<decoder.Span>, exit_code: u8 }
@@ -212,5 +267,6 @@ fn main() -> u8 {
   match command {
     :encode(file, options) => encode(file, options)
     :decode(file, options) => decode(file, options)
+    :assess(file, options) => assess(file, options)
   }
 }

@@ -1,8 +1,11 @@
-// The decoder's two tables, as CSV.
+// The tables of `decode` and `assess`, as CSV.
 part proofs/report
 
 import io
+import ./assessment { Row, Rules }
+import ./calendar { Calendar }
 import ./decoder { Cause, Estimate, Period, Span }
+import ./events { Event }
 import ./message { Message }
 import ./units { Second, decibels_text, time_text }
 
@@ -128,4 +131,44 @@ fn SeriesRow.to_line(self) -> Text {
 fn UnobservedRow.to_line(self) -> Text {
   Period { first, last } = @period
   "{time_text(first)},{time_text(last)},{last - first + 1},{@cause.name()}"
+}
+
+const levels_heading = "first,last,period,seconds,observed,leq,low,high,least,events,verdict"
+const events_heading = "first,last,seconds,peak,cut"
+
+// Each row is printed as it's made, since one misdated message can call for millions.
+pub fn print_levels(whole: Period, spans: [Span], found: [Event], rules: Rules) {
+  Console.print(levels_heading)
+  var time = Int(whole.first)
+  while time <= whole.last {
+    row = assessment.row_at(time, spans, found, rules)
+    Console.print(levels_line(row, rules.calendar))
+    time = row.stretch.last + 1
+  }
+}
+
+pub fn print_events(found: [Event], clocks: Calendar) {
+  Console.print(events_heading)
+  for event in found { Console.print(event_line(event, clocks)) }
+}
+
+fn levels_line(row: Row, clocks: Calendar) -> Text {
+  figures = if row.figures is some(known) {
+    [known.leq, known.low, known.high, known.least].map(tenths => decibels_text(tenths)).join(",")
+  } else {
+    ",,,"
+  }
+
+  times = ends_text(row.stretch, clocks)
+  counts = "{row.stretch.seconds()},{row.observed}"
+  "{times},{row.day_part.name},{counts},{figures},{row.events},{row.verdict?.name else ""}"
+}
+
+fn event_line(event: Event, clocks: Calendar) -> Text {
+  cut = if event.is_cut { "yes" } else { "no" }
+  "{ends_text(event.period, clocks)},{event.period.seconds()},{decibels_text(event.peak)},{cut}"
+}
+
+fn ends_text(period: Period, clocks: Calendar) -> Text {
+  "{clocks.time_text(period.first)},{clocks.time_text(period.last)}"
 }
