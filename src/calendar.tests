@@ -64,3 +64,41 @@ test "a stretch stops at the first or last second that can be written" {
   expect calendar_of("Asia/Tokyo", :period).describe("9999-12-31T23:59:59Z")
     == "9999-12-31T22:00:00+00:00 9999-12-31T23:59:59+00:00 day 7200"
 }
+
+// A made-up zone, whose clocks change by quarters of an hour at any minute of two days.
+data Change { minute: Minute, quarters: Quarters }
+type Minute = Int where 0 <= it <= 2880
+type Quarters = Int where -56 <= it <= 56
+type FewChanges = List<Change> where it.size <= 4
+data Hours { day: StartHour, night: StartHour } where day < night
+
+// What the ticket says that a row's seconds have in common, from what the clocks show.
+fn shown(calendar: Calendar, second: Int) -> Text {
+  moment = Moment.from_seconds(second)
+  hour = calendar.zone.to_local(moment).time.hour
+  if calendar.by == :hour { return calendar.zone.format("%F %H %z", moment) }
+  if calendar.day <= hour < calendar.night { "day" } else { "night" }
+}
+
+test "a stretch is as long as a slow model makes it, however the clocks change" (
+  changes: FewChanges,
+  hours: Hours,
+  by: Division,
+  minute: Minute,
+) {
+  offsets = changes.map(
+    change => (
+      Moment.from_seconds(60 * change.minute),
+      zone.Offset { seconds: 900 * change.quarters, name: "at {change.minute}" },
+    )
+  )
+  made_up = Zone.from_changes(zone.Offset { seconds: 0, name: "UTC" }, offsets)
+  calendar = Calendar { zone: made_up, day: hours.day, night: hours.night, by }
+  for start in [minute] + changes.map(change => change.minute) {
+    var first = 60 * start, end = first
+    label = shown(calendar, first)
+    while shown(calendar, first - 60) == label { first -= 60 }
+    while shown(calendar, end) == label { end += 60 }
+    expect calendar.stretch_at(first) == Period { first, last: end - 1 }
+  }
+}
