@@ -45,7 +45,7 @@ def check(messages):
     report = run(["decode", "--from", stamps[0], "--until", stamps[-1]], messages)
     series, periods = (table.splitlines()[1:] for table in report.split("\n\n"))
 
-    observed = []
+    observed = {}
     for row in series:
         time, *levels = row.split(",")
         if levels == ["", "", ""]:
@@ -55,7 +55,7 @@ def check(messages):
         assert abs(shown - level) <= tolerance, row
         assert low <= level <= high and high - low in (0, 2 * tolerance), row
         assert max(level, shown) <= THRESHOLD or low == high == shown, row
-        observed.append(time)
+        observed[time] = (shown, low, high)
 
     unobserved = []
     for row in periods:
@@ -64,8 +64,46 @@ def check(messages):
         unobserved += stamps[at : at + int(seconds)]
         assert unobserved[-1] == last, row
 
-    assert sorted(observed + unobserved) == stamps
+    assert sorted([*observed, *unobserved]) == stamps
+    check_assessment(messages, observed)
     return set(unobserved)
+
+
+def leq(levels, seconds):
+    return 100 * math.log10(math.fsum(10 ** (level / 100) for level in levels) / seconds)
+
+
+def second_of(local):
+    time = datetime.datetime.fromisoformat(local)
+    return int((time - START.replace(tzinfo=datetime.timezone.utc)).total_seconds())
+
+
+def check_assessment(messages, observed):
+    """Checks the figures against the decoded levels, and against the readings themselves."""
+    period = ["--from", stamps[0], "--until", stamps[-1]]
+    report = run(["assess", *period, "--zone", "Asia/Kolkata"], messages)
+    tables = report.split("\n\n")
+    rows, events = ([row.split(",") for row in table.splitlines()[1:]] for table in tables)
+
+    covered = []
+    for first, last, _, seconds, count, *figures, _, _ in rows:
+        times = stamps[max(second_of(first), 0) : second_of(last) + 1]
+        covered += times
+        heard = [time for time in times if time in observed]
+        shown, lows, highs = zip(*(observed[time] for time in heard))
+        level, low, high, least = map(tenths, figures)
+        assert int(count) == len(heard) and level == round(leq(shown, len(heard))), first
+        assert low == math.floor(leq(lows, len(heard)) + 1e-5), first
+        assert high == math.ceil(leq(highs, len(heard)) - 1e-5), first
+        assert least == math.floor(leq(lows, int(seconds)) + 1e-5), first
+        assert low - 1e-5 <= leq([readings[time][0] for time in heard], len(heard)) <= high + 1e-5
+
+    assert covered == stamps
+    assert sum(int(row[9]) for row in rows) == len(events) > 0
+    loud = []
+    for first, last, *_ in events:
+        loud += stamps[second_of(first) : second_of(last) + 1]
+    assert loud == [time for time in observed if readings[time][0] > THRESHOLD]
 
 
 sent = run(["encode"], lines).splitlines()
