@@ -347,3 +347,33 @@ pub fn Span.estimate(self, time: Second) -> Estimate? {
     :unobserved(_) => none
   }
 }
+
+// What a report says of a second. That's none if it's unobserved, or outside the report.
+pub spec fn estimate_at(spans: [Span], time: Int) -> Estimate? {
+  span = spans.last() else return none
+  if span.period.first <= time <= span.period.last { return span.estimate(time) }
+  estimate_at(spans[..spans.size - 1], time)
+}
+
+// Whether each span starts just after the one before it.
+pub spec fn are_unbroken(spans: [Span]) -> Bool {
+  every i in 1..spans.size { spans[i].period.first == spans[i - 1].period.last + 1 }
+}
+
+// Each second from the first span to the last is in just one, which gives it its estimate.
+pub proof fn one_span_each(spans: [Span]) {
+  require are_unbroken(spans)
+
+  claim every i in 0..spans.size, j in 0..i { spans[j].period.last < spans[i].period.first }
+  claim every span in spans, time in span.period.first..span.period.last + 1 {
+    estimate_at(spans, time) == span.estimate(time)
+  }
+
+  claim every time: Int {
+    if estimate_at(spans, time) is not none {
+      any span in spans { span.period.first <= time <= span.period.last }
+    }
+  }
+
+  if spans.size > 0 { one_span_each(spans[..spans.size - 1]) }
+}
