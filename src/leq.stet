@@ -15,19 +15,42 @@ const slack = 1e-5
 pub data Figures { leq: Int, low: Int, high: Int, least: Int }
 
 // The total energy of some seconds' levels, and of their bounds.
-pub type Tally { pub readonly observed: Size, level: F64, low: F64, high: F64 }
+pub type Tally {
+  pub readonly observed: Size,
+  level: F64,
+  low: F64,
+  high: F64,
+  pub readonly estimates: ProofOnly<List<Estimate>>,
+}
+  claim @observed == @estimates.size
+  claim identical((@level, @low, @high), totals(@estimates))
 
-pub fn Tally.new() -> Tally { Tally { observed: 0, level: 0.0, low: 0.0, high: 0.0 } }
+spec fn totals(estimates: [Estimate]) -> (F64, F64, F64) {
+  last = estimates.last() else return (0.0, 0.0, 0.0)
+  (level, low, high) = totals(estimates[..estimates.size - 1])
+  (level + energy_of(last.level), low + energy_of(last.low), high + energy_of(last.high))
+}
+
+pub fn Tally.new() -> Tally {
+  claim result.estimates.is_empty()
+
+  Tally { observed: 0, level: 0.0, low: 0.0, high: 0.0, estimates: proof_only([]) }
+}
 
 pub fn Tally.add(edit self, estimate: Estimate) {
+  claim @estimates == old @estimates + [estimate]
+
   @observed += 1
   @level += energy_of(estimate.level)
   @low += energy_of(estimate.low)
   @high += energy_of(estimate.high)
+  @estimates = proof_only(@estimates + [estimate])
 }
 
 // The figures for a row of this many seconds, or none if nothing was observed.
 pub fn Tally.figures(self, seconds: Int) -> Figures? {
+  claim (result is none) == (@observed == 0)
+
   if @observed == 0 { return none }
   Figures {
     leq: whole(mean_level(@level, @observed).round()),

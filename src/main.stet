@@ -194,13 +194,66 @@ fn decode(file: cli.File?, options: Decode) -> u8 {
 }
 
 fn assess(file: cli.File?, options: Assess) -> u8 {
+  // It reads the log just as `decode` does.
+  claim if result == exit_cannot_run {
+    io.reader_or_stdin failed _ or io.Reader.read_until failed _ or decoder.period_of returned none
+  }
+
+  claim before decoder.decode(received, whole) {
+    are_all_parsed(received)
+      and decoder.period_of(received, options.from?.seconds(), options.until?.seconds()) == whole
+  }
+
+  // It assesses what was decoded, by the options that it was given.
+  claim before events.find(spans, above) {
+    above == options.above.units and last decoder.decode returned decoded and spans == decoded
+  }
+
+  claim before report.print_levels(whole, spans, found, rules) {
+    (last decoder.decode(_, period) returned decoded and period == whole and spans == decoded)
+      and (last events.find returned loud and found == loud)
+      and are_rules_of(rules, options)
+  }
+
+  claim if result == exit_cannot_run {
+    Console.print never called
+  } else {
+    any Assess.rules(_) returned rules {
+      are_rules_of(rules, options) and any events.find(_, _) returned found {
+        if options.only == :events {
+          io.printed() == report.events_table(found, rules.calendar)
+        } else {
+          any report.print_levels(_, _, _, _) returned rows {
+            io.printed()
+              == report.levels_table(rows, rules.calendar)
+                + if options.only is none {
+                  ['\n'] + report.events_table(found, rules.calendar)
+                } else {
+                  []
+                }
+          }
+        }
+      }
+    }
+  }
+
   log = decode_log(file, options.from, options.until) else return exit_cannot_run
   rules = options.rules()
   found = events.find(log.spans, options.above.units)
-  if options.only != :events { report.print_levels(log.whole, log.spans, found, rules) }
+  if options.only != :events { _ = report.print_levels(log.whole, log.spans, found, rules) }
   if options.only is none { Console.print("") }
   if options.only != :levels { report.print_events(found, rules.calendar) }
   log.exit_code
+}
+
+spec fn are_rules_of(rules: Rules, options: Assess) -> Bool {
+  identical(tzdata.load(options.zone), some(rules.calendar.zone))
+    and rules.calendar.day == options.day
+    and rules.calendar.night == options.night
+    and rules.calendar.by == options.by
+    and rules.day_limit == options.day_limit?.units
+    and rules.night_limit == options.night_limit?.units
+    and rules.coverage == options.coverage
 }
 
 fn Assess.rules(self) -> Rules {

@@ -2,9 +2,10 @@
 // any readings. A restart begins another run, which may have other settings.
 import ./decoder { Estimate, Period, Span }
 import ./encoder { Encoder, Reading }
+import ./events
 import ./message { Message }
 import ./monitor { Monitor }
-import ./units { Second }
+import ./units { Level, Second }
 
 // Whether an estimate is one that the person who took the reading would accept.
 pub spec fn is_faithful(estimate: Estimate, reading: Reading, threshold: Int) -> Bool {
@@ -223,6 +224,49 @@ pub proof fn no_false_restart(run: Encoder, received: [Message], whole: Period) 
   claim every span in decoder.decode(received, whole) { span.known != :unobserved(:restart) }
 
   never_overlaps(run.sent)
+}
+
+// Whatever is lost, each second of a listed event had a reading above the level that was asked for.
+pub proof fn no_false_event(
+  runs: [Encoder],
+  received: [Message],
+  whole: Period,
+  above: Level,
+  time: Second,
+) {
+  require came_from(received, runs)
+
+  claim every event in events.find(decoder.decode(received, whole), above) {
+    if event.period.first <= time <= event.period.last {
+      any run in runs {
+        run.readings.get(time) is some(reading) and reading.point.level > above
+      }
+    }
+  }
+
+  assessed_seconds_are_faithful(runs, received, whole, time)
+  spans = decoder.decode(received, whole)
+  prove every event in events.find(spans, above) {
+    if event.period.first <= time <= event.period.last { events.is_loud(time, spans, above) }
+  }
+}
+
+// Each second that counts toward a row or an event is in the report period, and its bounds hold a
+// reading that was taken then.
+pub proof fn assessed_seconds_are_faithful(
+  runs: [Encoder],
+  received: [Message],
+  whole: Period,
+  time: Second,
+) {
+  require came_from(received, runs)
+
+  claim if decoder.estimate_at(decoder.decode(received, whole), time) is some(estimate) {
+    whole.first <= time <= whole.last and any run in runs { is_faithful_to(run, time, estimate) }
+  }
+
+  decoder.one_span_each(decoder.decode(received, whole))
+  losses_never_mislead(runs, received, whole, time)
 }
 
 proof fn span_is_faithful(runs: [Encoder], received: [Message], span: Span, time: Second) {

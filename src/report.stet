@@ -136,20 +136,65 @@ fn UnobservedRow.to_line(self) -> Text {
 const levels_heading = "first,last,period,seconds,observed,leq,low,high,least,events,verdict"
 const events_heading = "first,last,seconds,peak,cut"
 
-// Each row is printed as it's made, since one misdated message can call for millions.
-pub fn print_levels(whole: Period, spans: [Span], found: [Event], rules: Rules) {
+pub spec fn levels_table(rows: [Row], clocks: Calendar) -> [u8] {
+  row = rows.last() else return levels_heading.bytes + ['\n']
+  levels_table(rows[..rows.size - 1], clocks) + levels_line(row, clocks).bytes + ['\n']
+}
+
+pub spec fn events_table(found: [Event], clocks: Calendar) -> [u8] {
+  event = found.last() else return events_heading.bytes + ['\n']
+  events_table(found[..found.size - 1], clocks) + event_line(event, clocks).bytes + ['\n']
+}
+
+// Whether the rows are in order and all meet the period, and each of its seconds is in just one.
+pub spec fn divide(rows: [Row], first: Int, last: Int) -> Bool {
+  (every i in 0..rows.size, j in 0..i { rows[j].stretch.last < rows[i].stretch.first })
+    and (every row in rows { first <= row.stretch.last and row.stretch.first <= last })
+    and every time in first..last + 1 {
+      any row in rows { row.stretch.first <= time <= row.stretch.last }
+    }
+}
+
+// Each row is printed as it's made and isn't kept, since one misdated message can call for
+// millions.
+pub fn print_levels(
+  whole: Period,
+  spans: [Span],
+  found: [Event],
+  rules: Rules,
+) -> ProofOnly<List<Row>> {
+  proved require decoder.are_unbroken(spans) and events.are_in_order(found)
+
+  claim io.printed() == levels_table(result, rules.calendar)
+  claim divide(result, whole.first, whole.last)
+  claim every row in result { assessment.is_right(row, spans, found, rules) }
+
   Console.print(levels_heading)
-  var time = Int(whole.first)
+  var time = Int(whole.first), rows: ProofOnly<List<Row>> = proof_only([])
   while time <= whole.last {
+    invariant io.printed() == levels_table(rows, rules.calendar)
+    invariant whole.first <= time and divide(rows, whole.first, min(time - 1, whole.last))
+    invariant every row in rows { assessment.is_right(row, spans, found, rules) }
+    invariant time == if rows.last() is some(row) { row.stretch.last + 1 } else { whole.first }
+
     row = assessment.row_at(time, spans, found, rules)
     Console.print(levels_line(row, rules.calendar))
+    rows = proof_only(rows + [row])
     time = row.stretch.last + 1
   }
+
+  rows
 }
 
 pub fn print_events(found: [Event], clocks: Calendar) {
+  claim io.printed() == events_table(found, clocks)
+
   Console.print(events_heading)
-  for event in found { Console.print(event_line(event, clocks)) }
+  for at, event in found {
+    invariant io.printed() == events_table(found[..at], clocks)
+
+    Console.print(event_line(event, clocks))
+  }
 }
 
 fn levels_line(row: Row, clocks: Calendar) -> Text {
