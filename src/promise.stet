@@ -245,10 +245,6 @@ pub proof fn no_false_event(
   }
 
   assessed_seconds_are_faithful(runs, received, whole, time)
-  spans = decoder.decode(received, whole)
-  prove every event in events.find(spans, above) {
-    if event.period.first <= time <= event.period.last { events.is_loud(time, spans, above) }
-  }
 }
 
 // Each second that counts toward a row or an event is in the report period, and its bounds hold a

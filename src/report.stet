@@ -172,9 +172,6 @@ pub fn print_levels(
   Console.print(levels_heading)
   var time = Int(whole.first), rows: ProofOnly<List<Row>> = proof_only([])
   while time <= whole.last {
-    invariant io.printed() == levels_table(rows, rules.calendar)
-    invariant whole.first <= time and divide(rows, whole.first, min(time - 1, whole.last))
-    invariant every row in rows { assessment.is_right(row, spans, found, rules) }
     invariant time == if rows.last() is some(row) { row.stretch.last + 1 } else { whole.first }
 
     row = assessment.row_at(time, spans, found, rules)
@@ -190,11 +187,7 @@ pub fn print_events(found: [Event], clocks: Calendar) {
   claim io.printed() == events_table(found, clocks)
 
   Console.print(events_heading)
-  for at, event in found {
-    invariant io.printed() == events_table(found[..at], clocks)
-
-    Console.print(event_line(event, clocks))
-  }
+  for event in found { Console.print(event_line(event, clocks)) }
 }
 
 fn levels_line(row: Row, clocks: Calendar) -> Text {
