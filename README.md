@@ -1,6 +1,6 @@
 # noise
 
-A street monitor measures every second, but can afford few messages. `noise encode` sends a point only when a straight line would stray too far from the readings, with extra points for loud events and signs of life. `noise decode` rebuilds the series with its error bounds, and lists the periods that nobody observed.
+A street monitor measures every second, but can afford few messages. `noise encode` sends a point only when a straight line would stray too far from the readings, with extra points for loud events and signs of life. `noise decode` rebuilds the series with its error bounds, and lists the periods that nobody observed. `noise assess` turns the same messages into Leq by local time, judges that against limits, and lists loud events.
 
 Build it with `stet release -o out/noise`, and put out/ on your PATH.
 
@@ -75,9 +75,56 @@ The reading was from `low` to `high`. An unobserved period has one row with no l
 
 A message speaks for its own second, and for those between it and the message that its link names. Identical messages count once. A second that several speak for is exact if they're all dated that second with the same level, and otherwise it's a `conflict`. A line can still start from a disputed message. For each `conflict` period in the report, standard error names the times of two messages that conflict there, whichever tables are printed.
 
-Both commands exit with 1 if they reported a bad line or a conflict and went on, and with 2 for a wrong option, unreadable input or an empty period. They exit with 101 if their output can't be written.
+## Assessing
 
-The encoder's memory doesn't grow with the readings, and it takes about 6 seconds for a year of them. The decoder holds every message, at about 250 bytes each.
+    noise assess [FILE] [--from TIME] [--until TIME] [--zone UTC] [--by period|hour]
+      [--day 7] [--night 23] [--day-limit DB] [--night-limit DB]
+      [--coverage 90] [--above 85.0] [--only levels|events]
+
+It reads a log as `decode` does, with the same report period and complaints, and prints two CSV tables.
+
+    $ noise assess sent.txt --zone Europe/Berlin --day-limit 65.0
+    first,last,period,seconds,observed,leq,low,high,least,events,verdict
+    2027-01-07T07:00:00+01:00,2027-01-07T22:59:59+01:00,day,57600,5,81.1,81.1,81.2,40.5,1,incomplete
+    2027-01-07T23:00:00+01:00,2027-01-08T06:59:59+01:00,night,28800,3,60.4,60.0,60.8,20.2,0,
+
+    first,last,seconds,peak,cut
+    2027-01-07T22:59:58+01:00,2027-01-07T22:59:58+01:00,1,88.1,no
+
+`--zone` is an IANA name. Times are local, with their offset, or in UTC where RFC 3339 can't write that. The zones' rules are built into the program, so rebuild it with a newer Stet if yours change.
+
+### Levels
+
+It's `day` from `--day` o'clock until just before `--night` o'clock, and otherwise `night`. Those are whole hours, with 1 ≤ day < night ≤ 24. A row is an unbroken stretch of day or of night, or with `--by hour`, one local hour at one offset. Each stretch that meets the report period has a row for the whole of it, in which seconds outside that period count as unobserved.
+
+| Column | Meaning |
+|-|-|
+| `observed` | How many of the row's `seconds` have a level. |
+| `leq` | 10·log10 of the mean of 10^(L/10) over those levels, to the nearest tenth. |
+| `low`, `high` | The same for their bounds, rounded down and up. The Leq of the real readings at those seconds is from `low` to `high`. |
+| `least` | Like `low`, but over all of the row's seconds, as if the unobserved ones had no sound. |
+| `events` | How many events begin in the row. |
+
+A figure within a millionth of a decibel of a tenth counts as that tenth. All four are empty if nothing was observed. The verdict is the first of these that fits, and is empty if the row's period has no limit:
+
+1. `over`: `least` is above the limit, so nothing that was missed could have kept it.
+2. `incomplete`: nothing was observed, or less than `--coverage` percent of the row.
+3. `within`: `high` isn't above the limit.
+4. `unsure`.
+
+**`within` speaks only for the observed seconds.** Noise in the others may still have broken the limit.
+
+### Events
+
+An event is an unbroken run of observed seconds whose low bounds are above `--above`. It's listed once, even if it crosses rows, and `peak` is its highest level. `cut` is `yes` if the second before or after it is unobserved or outside the report period.
+
+**An `--above` below the monitor's threshold may miss or split events,** since only readings above the threshold are sure to be sent exactly.
+
+## Exit codes, time and memory
+
+The commands exit with 1 if they reported a bad line or a conflict and went on, and with 2 for a wrong option, unreadable input or an empty period. They exit with 101 if their output can't be written.
+
+The encoder's memory doesn't grow with the readings, and it takes about 6 seconds for a year of them. The decoder holds every message, at about 250 bytes each. So does `assess`, which takes about a second for a year's log of a million messages. A report period of centuries, as a misdated message can cause, takes longer for its rows: about a minute for 10,000 years by the hour.
 
 ## What's proved
 
@@ -108,11 +155,21 @@ The proofs start from what the parsers return, and stop where a message or a row
 - Steady noise isn't taken for silence. A monitor that has taken readings up to the end of the report, and whose latest message arrived, is never `silent`.
 - The encoder took no reading in a period that's `unmeasured`. It may have reported and skipped some.
 
-No index, sum or range check in this program's own code can fail, apart from the count of input lines.
+**Assessing** any log, given the offsets that the zone has:
+- Each second of the report period is in just one row. The rows are in order, and each is a whole stretch that meets the period.
+- A row's `observed` counts just its seconds that `decode` gives a level. Its figures are made from their levels and bounds, each taken once, and are empty just when there are none. The arithmetic of Leq is only tested.
+- Each verdict follows from the row's figures, its coverage and its period's limit, as "Levels" says.
+- The events are just the runs that "Events" describes, in order, with the right `peak` and `cut`. A row counts those that begin in it.
+- Whatever is lost, repeated or reordered, each second of a listed event had a reading above `--above`.
+- `noise assess` reads a log and picks its period as `decode` does, goes by the options that it was given, and prints just the tables that were asked for.
+
+No index, sum or range check in this program's own code can fail, apart from the counts of input lines and of a row's observed seconds. That each Leq is a finite number is checked on every call.
 
 ## What's only tested
 
 - Reading and writing text: the options, splitting the input into lines, readings, controls, messages, checksums, and the text of each row. That includes skipping a reading that's cut short or is in a leap second.
+- The energy of a level, and the mean, logarithm and rounding of Leq, which use floats. So it's only tested that the real Leq is from `low` to `high`, and that a stretch that kept its limit is never `over`.
+- Looking up a zone's offsets, and writing local times.
 - That every line of input is passed on, and that `noise encode` treats them all as one run.
 - Error messages and exit codes, including those for a misdated reading and for conflicts.
 - That the built program prints each message just once, and without waiting for more input.
