@@ -169,6 +169,11 @@ pub fn print_levels(
   claim divide(result, whole.first, whole.last)
   claim every row in result { assessment.is_right(row, spans, found, rules) }
 
+  // What `row_at` claims of its figures holds for these rows too.
+  claim every row in result {
+    row == assessment.row_at(max(row.stretch.first, whole.first), spans, found, rules)
+  }
+
   Console.print(levels_heading)
   var time = Int(whole.first), rows: ProofOnly<List<Row>> = proof_only([])
   while time <= whole.last {
