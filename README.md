@@ -124,7 +124,7 @@ An event is an unbroken run of observed seconds whose low bounds are above `--ab
 
 The commands exit with 1 if they reported a bad line or a conflict and went on, and with 2 for a wrong option, unreadable input or an empty period. They exit with 101 if their output can't be written.
 
-The encoder's memory doesn't grow with the readings, and it takes about 6 seconds for a year of them. The decoder holds every message, at about 250 bytes each. So does `assess`, which takes about a second for a year's log of a million messages. A report period of centuries, as a misdated message can cause, takes longer for its rows: about a minute for 10,000 years by the hour.
+The encoder's memory doesn't grow with the readings, and it takes about 6 seconds for a year of them. The decoder holds every message, at about 250 bytes each. So does `assess`, which takes about a second for a year's log of a million messages. Its time grows with the observed seconds and the rows, and its memory with neither. A misdated message can call for 10,000 years of rows, which take about a minute by the hour.
 
 ## What's proved
 
