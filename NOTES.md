@@ -1,20 +1,23 @@
 # Notes
 
 ## Open questions about the spec
-- **What's the row for a stretch that runs past the years 0 to 9999?** The ticket wants the whole stretch, but RFC 3339 can't write its end, even in UTC. Taken as stopping at the first or last second that can be written, since no reading can be dated beyond those. `seconds` and `least` go by that shorter stretch.
+- **May a longer heartbeat put off a sign of life that the last message has already promised?** The ticket goes by the heartbeat in force at a reading. But `decode` only knows the one in the last message, and would call a working monitor `silent` once that ran out, against rule 5. Taken as no: a reading is also sent as a sign of life when the last message is as old as the heartbeat that it gave. That one early message gives the longer heartbeat, and the wait is longer from then on.
 
 ## What must always hold
 1. With no losses, every second that was measured, and that messages don't dispute, is reconstructed within the tolerance then in force, in whole tenths of a decibel. If a run is cut off, that holds as far as its last message.
 2. A reading above the event threshold is sent exactly, as soon as it's taken, and the series shows no loud event that didn't happen.
 3. No line is drawn across a missing message. Whatever is lost, repeated or reordered, the bounds that are shown hold a reading that was taken at that second.
 4. Every second of a report is either in the series or in an unobserved period, and never in both.
-5. A monitor that's measuring never stays quiet for longer than its heartbeat, so steady noise never looks like silence. A reading that waits only counts once it's taken.
+5. A monitor that's measuring never stays quiet for longer than the heartbeat in force, or than the one that its last message gave, so steady noise never looks like silence. A reading that waits only counts once it's taken.
 6. No message is wasted: each one is needed by the line, a loud reading, a sign of life, a change of tolerance, or the start or end of a run of readings.
 7. Readings in order are all taken. One stray reading among them, dated more than a minute ahead of both its neighbors, changes no message.
 8. No log is refused for what its messages say. A second is `conflict` just when messages dispute it, so never if no restart repeats a second or turns the clock back.
 9. The Leq of the readings really taken at a row's observed seconds is from `low` to `high`, to a millionth of a decibel.
 10. Whatever is lost, a stretch that kept its limit is never `over`, and no event is listed that didn't happen.
 11. Each second of the report period is in just one row of `assess`, and is observed just when `decode` gives it a level.
+12. Each message gives the heartbeat in force at its reading.
+13. A heartbeat control never changes the tolerance that a reading gets, nor a tolerance control its heartbeat.
+14. Input with no heartbeat control gives the same messages as it did before there were such controls.
 
 ## Other rules
 - Times are whole seconds. Only the tables of `assess` give them in local time, and all else is in UTC, including its complaints. A reading in a leap second is reported and skipped, even if it's loud, since the series has no row for it. In a control or an option, a leap second means the second after it.
@@ -29,9 +32,10 @@
 - A last reading with no line ending is only taken if its level is written like `88.1`, with at least two digits before the point. Any other, such as `88` or `8.8`, may have been cut short, and is reported and skipped. A cut just before the exponent of `881.0e-1` isn't caught.
 - Blank lines, a byte-order mark at the start of any line, spaces around a reading's fields and the heading `time,level` are ignored.
 - A control may only loosen the tolerance back to the one that the encoder was started with. A looser one is refused.
+- A last control with no line ending is taken as it's written, though `1h` may be the start of `1h30m`. It can only affect a reading that's waiting.
 - A change of tolerance ends the current line, so that each line has one tolerance.
-- Of two controls for the same second, the one that comes later wins. A control that's dated no later than the last reading taken is reported as late, and counts from the next reading, unless one with a later time has begun.
-- A restart forgets the controls. The tolerance is then `--tolerance` until they're sent again.
+- Of two controls of one kind for the same second, the one that comes later wins. A control that's dated no later than the last reading taken is reported as late, and counts from the next reading, unless one of its kind with a later time has begun.
+- A restart forgets the controls. `--tolerance` and `--heartbeat` are then in force until the controls are sent again.
 - Only the end of its input makes the encoder send its last reading. A signal such as Ctrl-C or SIGTERM ends it as a power cut would.
 - A report ends at the latest message, unless `--until` says otherwise. The decoder doesn't read the clock.
 - Signs of life are driven by the readings. A monitor whose meter has stopped looks `silent` until it measures again, and that period then shows as `unmeasured`.
@@ -41,6 +45,7 @@
 - Messages don't name their monitor, so two monitors' logs that are mixed only show as conflicts. They take about as long to decode as one log of that size.
 - The two messages that are named for a `conflict` period dispute its first second in the report. Their times may be the same.
 - `assess` writes a time in UTC, with `+00:00`, if the zone's offset isn't whole minutes or the local year is outside 0 to 9999. Its period still goes by the local clock.
+- A stretch that runs past the years 0 to 9999 stops at the first or last second that RFC 3339 can write. Its row's `seconds` and `least` go by that shorter stretch.
 - A zone's name has to be spelled as IANA does, capitals included. Old names such as `US/Eastern` work too.
 - With `--by hour`, a change of offset in the middle of an hour splits that hour's row. A change of just the zone's abbreviation doesn't.
 - An event that's under way when the report period starts counts as beginning at its first second in the period.
