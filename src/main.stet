@@ -152,7 +152,7 @@ fn encode(file: cli.File?, options: Encode) -> u8 {
 }
 
 spec fn follows_options(station: Monitor, options: Encode) -> Bool {
-  station.schedule.promised == options.tolerance.units
+  station.tolerances.initial == options.tolerance.units
     and station.encoder.settings.threshold == options.threshold.units
     and station.encoder.settings.heartbeat == options.heartbeat.seconds()
 }

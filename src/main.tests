@@ -457,14 +457,15 @@ test "readings in order are all encoded, and a stray one among them changes no m
 ) with scenarios {
   // For each line, `next_times` has the time of the first reading from that line on.
   var lines: List<Text> = [reading_line(0, 0)], next_times: List<Int> = [0], now = 0
-  var controls = List<Control>(), points: List<Point> = [Point { time: 0, level: 0 }]
+  var controls = List<Control<units.Tolerance>>()
+  var points: List<Point> = [Point { time: 0, level: 0 }]
   for each in good {
     (seconds, level) = match each {
       :next(level) => (1, level)
       :after(jump, level) => (jump.seconds(), level)
       :control(jump, tolerance) => {
         time = now + jump.seconds()
-        controls.push(Control { time, tolerance })
+        controls.push(Control { time, value: tolerance })
         lines.push("{units.time_text(time)},tolerance,{units.decibels_text(tolerance)}\n")
         continue
       }

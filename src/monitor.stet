@@ -43,39 +43,41 @@ pub fn Problem.explain(self) -> Text {
 
 pub type Monitor {
   pub readonly encoder: Encoder,
-  pub readonly schedule: Schedule,
+  pub readonly tolerances: Schedule<Tolerance>,
   pub readonly waiting: Point?,  // A reading that the next one will show to be good or misdated.
-  pub readonly heard: ProofOnly<List<Heard>>,  // The controls that it accepted, as they came.
+  pub readonly heard_tolerances: ProofOnly<List<Heard<Tolerance>>>,
 }
   // Each reading was encoded with the tolerance that was then in force.
   claim every time: Int {
     if @encoder.readings.get(time) is some(reading) {
-      reading.tolerance == tolerance_in_force(@heard, @schedule.promised, time)
-        and reading.tolerance <= @schedule.promised
+      reading.tolerance == in_force(@heard_tolerances, @tolerances.initial, time)
+        and reading.tolerance <= @tolerances.initial
     }
   }
   // The schedule is right for the readings to come.
   claim every time: Int {
     if is_after(time, @encoder.latest()) {
-      is_current(control_in_force(@heard, time), @schedule.controls, time)
+      is_current(control_in_force(@heard_tolerances, time), @tolerances.controls, time)
     }
   }
+  claim every control in @tolerances.controls { control.value <= @tolerances.initial }
   claim if @waiting is some(point) { is_a_jump(point.time, @encoder.latest()) }
 
 // What comes of a line that's accepted: the messages to send now, and the time of a waiting reading
 // that it showed to be misdated.
 pub data Outcome { messages: List<Message> = [], misdated: Second? = none }
 
-// A control, and the time of the last reading that had been taken when it came.
-pub data Heard { control: Control, latest: Second? }
+// A control that was accepted, and the time of the last reading that had been taken when it came.
+pub data Heard<T> { control: Control<T>, latest: Second? }
 
-pub spec fn tolerance_in_force(heard: [Heard], promised: Tolerance, time: Int) -> Tolerance {
-  control_in_force(heard, time)?.tolerance else promised
+// `heard` has the controls of one kind, in the order that they came.
+pub spec fn in_force<T: Plain + Equal>(heard: [Heard<T>], initial: T, time: Int) -> T {
+  control_in_force(heard, time)?.value else initial
 }
 
 // Of the controls that had come and begun by the reading at `time`, the one that began last. If
 // two began together, it's the one that came later.
-pub spec fn control_in_force(heard: [Heard], time: Int) -> Control? {
+pub spec fn control_in_force<T: Plain + Equal>(heard: [Heard<T>], time: Int) -> Control<T>? {
   newest = try heard.last()
   older = control_in_force(heard[..heard.size - 1], time)
   if time < newest.control.time or not is_after(time, newest.latest) { return older }
@@ -91,7 +93,11 @@ spec fn is_a_jump(time: Int, latest: Second?) -> Bool {
 }
 
 // Whether `current` is the latest of the controls to have begun by `time`.
-spec fn is_current(current: Control?, controls: [Control], time: Int) -> Bool {
+spec fn is_current<T: Plain + Equal>(
+  current: Control<T>?,
+  controls: [Control<T>],
+  time: Int,
+) -> Bool {
   control = current else return every other in controls { time < other.time }
   controls.has(control)
     and control.time <= time
@@ -99,20 +105,23 @@ spec fn is_current(current: Control?, controls: [Control], time: Int) -> Bool {
 }
 
 pub fn Monitor.new(settings: Settings, tolerance: Tolerance) -> Monitor {
-  claim result.encoder.settings == settings and result.schedule.promised == tolerance
-  claim result.encoder.sent.is_empty() and result.heard.is_empty() and result.waiting is none
+  claim result.encoder.settings == settings and result.tolerances.initial == tolerance
+  claim result.encoder.sent.is_empty()
+    and result.heard_tolerances.is_empty()
+    and result.waiting is none
 
   Monitor {
     encoder: Encoder(settings),
-    schedule: Schedule(tolerance),
+    tolerances: Schedule(tolerance),
     waiting: none,
-    heard: proof_only([]),
+    heard_tolerances: proof_only([]),
   }
 }
 
 // After a Problem, the monitor can go on with the next line.
 pub fn Monitor.read_line(edit self, bytes: [u8], has_ending: Bool = true) -> Outcome {
-  claim @encoder.settings == old @encoder.settings and @schedule.promised == old @schedule.promised
+  claim @encoder.settings == old @encoder.settings
+    and @tolerances.initial == old @tolerances.initial
   claim @encoder.sent
     == if succeeds { old @encoder.sent + result.messages } else { old @encoder.sent }
 
@@ -135,19 +144,19 @@ pub fn Monitor.read_line(edit self, bytes: [u8], has_ending: Bool = true) -> Out
   }
 
   // A control is accepted just if it keeps the promised tolerance.
-  claim if parse_input(bytes, has_ending) returns :control(control)
-      and control.tolerance <= @schedule.promised {
-    @heard == old @heard + [Heard { control, latest: @encoder.latest() }]
+  claim if parse_input(bytes, has_ending) returns :tolerance(control)
+      and control.value <= @tolerances.initial {
+    @heard_tolerances == old @heard_tolerances + [Heard { control, latest: @encoder.latest() }]
       and succeeds == is_after(control.time, @encoder.latest())
   } else {
-    @heard == old @heard
+    @heard_tolerances == old @heard_tolerances
   }
 
   match parse_input(bytes, has_ending) {
     :heading => Outcome {}
     :reading(point) => @measure(point)
-    :control(control) => {
-      @obey(control)
+    :tolerance(control) => {
+      @set_tolerance(control)
       Outcome {}
     }
   }
@@ -175,16 +184,17 @@ spec fn Monitor.with_taken(
   taken: Point?,
 ) -> SpecMap<Int, Reading> {
   point = taken else return readings
-  tolerance = tolerance_in_force(@heard, @schedule.promised, point.time)
+  tolerance = in_force(@heard_tolerances, @tolerances.initial, point.time)
   readings.with_entry(point.time, Reading { point, tolerance })
 }
 
 // Takes any reading that's still waiting, and returns the last messages.
 pub fn Monitor.finish(edit self) -> List<Message> {
-  claim @encoder.settings == old @encoder.settings and @schedule.promised == old @schedule.promised
+  claim @encoder.settings == old @encoder.settings
+    and @tolerances.initial == old @tolerances.initial
   claim @encoder.sent == old @encoder.sent + result and @encoder.has_sent_all()
   claim @encoder.readings == @with_taken(old @encoder.readings, old @waiting)
-  claim @waiting is none and @heard == old @heard
+  claim @waiting is none and @heard_tolerances == old @heard_tolerances
   claim every each in result {
     encoder.is_needed(each, @encoder.readings, @encoder.settings)
   }
@@ -243,19 +253,20 @@ fn Monitor.take_reading(edit self, point: Point) -> List<Message> {
 
 // This is only called as a point is taken, so a control counts for one that was waiting.
 fn Monitor.reading_for(self, point: Point) -> Reading {
-  Reading { point, tolerance: @schedule.tolerance_at(point.time) }
+  Reading { point, tolerance: @tolerances.value_at(point.time) }
 }
 
 // A late control is reported, but it still counts for the readings to come.
-fn Monitor.obey(edit self, control: Control) {
-  @schedule.add(control) catch _ { fail Problem.too_loose(@schedule.promised) }
-  @heard = proof_only(@heard + [Heard { control, latest: @encoder.latest() }])
+fn Monitor.set_tolerance(edit self, control: Control<Tolerance>) {
+  if control.value > @tolerances.initial { fail Problem.too_loose(@tolerances.initial) }
+  @tolerances.add(control)
+  @heard_tolerances = proof_only(@heard_tolerances + [Heard { control, latest: @encoder.latest() }])
   if @encoder.latest() is some(latest) and control.time <= latest {
     fail Problem.late_control(latest)
   }
 }
 
-type Input = heading | reading(Point) | control(Control)
+type Input = heading | reading(Point) | tolerance(Control<Tolerance>)
 
 fn parse_input(bytes: [u8], has_ending: Bool) -> Input {
   text = bytes.utf8() else fail Problem.not_understood
@@ -268,7 +279,7 @@ fn parse_input(bytes: [u8], has_ending: Bool) -> Input {
       :reading(point)
     }
     [time, "tolerance", tolerance] =>
-      :control(Control { time: parse_time(time), tolerance: parse_tolerance(tolerance) })
+      :tolerance(Control { time: parse_time(time), value: parse_tolerance(tolerance) })
     else => fail Problem.not_understood
   }
 }

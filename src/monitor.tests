@@ -16,7 +16,7 @@ test "a monitor takes the readings that a plain model does, with the same tolera
   lines: List<(Origin, Line)>,
 ) {
   var station = Monitor(usual, promised), sent = List<Message>()
-  var controls = List<Control>(), readings = List<Reading>(), waiting: Point? = none
+  var controls = List<Control<Tolerance>>(), readings = List<Reading>(), waiting: Point? = none
   for (origin, line) in lines {
     latest = readings.last()?.point.time
     now = latest else 0
@@ -51,7 +51,7 @@ test "a monitor takes the readings that a plain model does, with the same tolera
         if tolerance > promised {
           expected = :too_loose(promised)
         } else {
-          controls.push(Control { time, tolerance })
+          controls.push(Control { time, value: tolerance })
           if latest is not none and time <= now { expected = :late_control(now) }
         }
       }
@@ -82,6 +82,13 @@ test "nothing is sent while a reading waits, even if it's loud" {
     sent = station.read_line("1970-01-01T00:{line}").messages
     expect sent.map(each => "{each.point.time}").join(" ") == times_sent
   }
+}
+
+test "a control that's too loose doesn't replace the one for its second" {
+  var station = Monitor(usual, promised)
+  _ = station.read_line("1970-01-01T00:00:20Z,tolerance,0")
+  expect station.read_line("1970-01-01T00:00:20Z,tolerance,0.6") fails :too_loose(5)
+  expect station.tolerances.value_at(20) == 0
 }
 
 test "a line that isn't UTF-8 doesn't stop the monitor" {

@@ -82,8 +82,8 @@ pub proof fn levels_obey_the_controls(
       any station in stations {
         station.encoder.readings.get(time) is some(reading)
           and (estimate.level - reading.point.level).abs()
-            <= monitor.tolerance_in_force(station.heard, station.schedule.promised, time)
-            <= station.schedule.promised
+            <= monitor.in_force(station.heard_tolerances, station.tolerances.initial, time)
+            <= station.tolerances.initial
       }
     }
   }

@@ -40,9 +40,9 @@ pub fn readings_of(events: [Event], start: Int = 0) -> List<Reading> {
   readings
 }
 
-pub fn reading_under(controls: [Control], point: Point, promised: Tolerance) -> Reading {
+pub fn reading_under(controls: [Control<Tolerance>], point: Point, promised: Tolerance) -> Reading {
   current = controls.sorted_by(each => each.time).last_where(each => each.time <= point.time)
-  Reading { point, tolerance: current?.tolerance else promised }
+  Reading { point, tolerance: current?.value else promised }
 }
 
 pub fn encode_all(readings: [Reading], settings: Settings) -> List<Message> {
