@@ -1,6 +1,6 @@
 import zone { Zone }
 import ./decoder { Estimate }
-import ./encoder { Reading, Settings }
+import ./encoder { Reading }
 import ./streets { SmallHeartbeat, SmallLevel }
 import ./message
 
@@ -67,9 +67,8 @@ type Limit = Int where -360 <= it <= 20
 data Report { readings: List<Reading>, spans: List<Span> }
 
 fn Street.report(self) -> Report {
-  readings = streets.readings_of(@noise, 3600 - @lead)
-  sent =
-    streets.encode_all(readings, Settings { threshold: streets.threshold, heartbeat: @heartbeat })
+  readings = streets.readings_of(@noise, @heartbeat, 3600 - @lead)
+  sent = streets.encode_all(readings)
   var received = List<message.Message>()
   for at, each in sent {
     if not @is_lost[at % @is_lost.size] { received.push(each) }

@@ -1,4 +1,4 @@
-import ./encoder { Encoder, Reading, Settings }
+import ./encoder { Encoder, Reading }
 import ./message { Link }
 import ./streets { Event, SmallHeartbeat, encode_all, readings_of }
 
@@ -118,8 +118,8 @@ test "with no losses, just the measured seconds come back, each within its toler
   events: List<Event>,
   heartbeat: SmallHeartbeat,
 ) {
-  readings = readings_of(events)
-  messages = encode_all(readings, Settings { threshold: streets.threshold, heartbeat })
+  readings = readings_of(events, heartbeat)
+  messages = encode_all(readings)
   found = estimates(messages)
   expect found.keys() == readings.map(reading => Int(reading.point.time))
   for reading in readings { expect is_true_to(reading, found[reading.point.time]) }
@@ -132,7 +132,7 @@ test "a lost message takes away its two lines, and nothing else changes" (
   heartbeat: SmallHeartbeat,
   fates: [Fate; 11],
 ) {
-  messages = encode_all(readings_of(events), Settings { threshold: streets.threshold, heartbeat })
+  messages = encode_all(readings_of(events, heartbeat))
   var expected = estimates(messages)
   for at in 0..messages.size {
     if fates[at % fates.size] == :is_lost {
@@ -157,8 +157,8 @@ fn history_of(runs: [Run]) -> History {
   var history = History {}
   for run in runs {
     start = (history.readings.last()?.point.time else 0) + run.pause
-    var station = Encoder(Settings { threshold: streets.threshold, heartbeat: run.heartbeat })
-    for reading in readings_of(run.events, start) {
+    var station = Encoder(streets.threshold)
+    for reading in readings_of(run.events, run.heartbeat, start) {
       history.sent.append(station.add(reading))
       history.readings.push(reading)
     }
@@ -246,9 +246,20 @@ test "silence is judged by the heartbeat of the latest run" {
   expect decode(messages, Period { first: 23, last }) == [span(23, last, :unobserved(cause))]
 }
 
+test "a monitor that's measuring is never silent, however its heartbeat changes" (
+  events: List<Event>,
+  heartbeat: SmallHeartbeat,
+) {
+  var station = Encoder(streets.threshold), sent = List<Message>()
+  for reading in readings_of(events, heartbeat) {
+    sent.append(station.add(reading))
+    now = Period { first: reading.point.time, last: reading.point.time }
+    expect decode(sent, now)[0].known != :unobserved(:silent)
+  }
+}
+
 test "a shorter period shows the same levels" (events: List<Event>, from: u8, length: u8) {
-  settings = Settings { threshold: streets.threshold, heartbeat: 30 }
-  messages = encode_all(readings_of(events), settings)
+  messages = encode_all(readings_of(events, 30))
   whole = Period { first: from, last: Int(from) + length }
   var expected = estimates(messages)
   expected.retain((time, _) => whole.first <= time <= whole.last)

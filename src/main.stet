@@ -8,10 +8,9 @@ import tzdata
 import ./assessment { Rules }
 import ./calendar { Calendar, Division }
 import ./decoder
-import ./encoder { Settings }
 import ./events
 import ./message { Heartbeat, Message }
-import ./monitor { Monitor }
+import ./monitor { Monitor, Settings }
 import ./report
 import ./units { Decibels }
 
@@ -139,8 +138,13 @@ fn encode(file: cli.File?, options: Encode) -> u8 {
   claim Monitor.finish called
   claim before Monitor.read_line(_, _, _) { not Monitor.finish called }
 
-  settings = Settings { threshold: options.threshold.units, heartbeat: options.heartbeat.seconds() }
-  var station = Monitor(settings, options.tolerance.units)
+  settings = Settings {
+    threshold: options.threshold.units,
+    tolerance: options.tolerance.units,
+    heartbeat: options.heartbeat.seconds(),
+  }
+
+  var station = Monitor(settings)
   exit_code = read_lines(file, (line, has_ending) => {
     outcome = station.read_line(line, has_ending) catch problem { return problem.explain() }
     transmit(outcome.messages)
@@ -153,8 +157,8 @@ fn encode(file: cli.File?, options: Encode) -> u8 {
 
 spec fn follows_options(station: Monitor, options: Encode) -> Bool {
   station.tolerances.initial == options.tolerance.units
-    and station.encoder.settings.threshold == options.threshold.units
-    and station.encoder.settings.heartbeat == options.heartbeat.seconds()
+    and station.encoder.threshold == options.threshold.units
+    and station.heartbeats.initial == options.heartbeat.seconds()
 }
 
 spec fn tables_of(spans: [decoder.Span], only: DecodeTable?) -> [u8] {

@@ -477,8 +477,8 @@ test "readings in order are all encoded, and a stray one among them changes no m
     next_times.grow_to(lines.size, now)
   }
 
-  readings = points.map(point => streets.reading_under(controls, point, 10))
-  sent = streets.encode_all(readings, Settings { threshold: streets.threshold, heartbeat: 300 })
+  readings = points.map(point => streets.reading_under(controls, point, 10, 300))
+  sent = streets.encode_all(readings)
   command = "encode --threshold {units.decibels_text(streets.threshold)}"
   with_tool(() => {
     clean = run_command(command, input: lines.join(""))

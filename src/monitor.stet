@@ -1,9 +1,9 @@
 // The monitor's side of the command: lines of input go in, and messages come out.
 part proofs/monitor
 
-import ./encoder { Encoder, Reading, Settings }
+import ./encoder { Encoder, Reading }
 import ./line { Point }
-import ./message { Message }
+import ./message { Heartbeat, Message }
 import ./schedule { Control, Schedule }
 import ./units { Level, Second, Tolerance }
 
@@ -41,9 +41,13 @@ pub fn Problem.explain(self) -> Text {
   }
 }
 
+// What a monitor is started with.
+pub data Settings { threshold: Level, tolerance: Tolerance, heartbeat: Heartbeat }
+
 pub type Monitor {
   pub readonly encoder: Encoder,
   pub readonly tolerances: Schedule<Tolerance>,
+  pub readonly heartbeats: Schedule<Heartbeat>,
   pub readonly waiting: Point?,  // A reading that the next one will show to be good or misdated.
   pub readonly heard_tolerances: ProofOnly<List<Heard<Tolerance>>>,
 }
@@ -104,15 +108,24 @@ spec fn is_current<T: Plain + Equal>(
     and every other in controls { not control.time < other.time <= time }
 }
 
-pub fn Monitor.new(settings: Settings, tolerance: Tolerance) -> Monitor {
-  claim result.encoder.settings == settings and result.tolerances.initial == tolerance
+pub spec fn Monitor.settings(self) -> Settings {
+  Settings {
+    threshold: @encoder.threshold,
+    tolerance: @tolerances.initial,
+    heartbeat: @heartbeats.initial,
+  }
+}
+
+pub fn Monitor.new(settings: Settings) -> Monitor {
+  claim result.settings() == settings
   claim result.encoder.sent.is_empty()
     and result.heard_tolerances.is_empty()
     and result.waiting is none
 
   Monitor {
-    encoder: Encoder(settings),
-    tolerances: Schedule(tolerance),
+    encoder: Encoder(settings.threshold),
+    tolerances: Schedule(settings.tolerance),
+    heartbeats: Schedule(settings.heartbeat),
     waiting: none,
     heard_tolerances: proof_only([]),
   }
@@ -120,8 +133,7 @@ pub fn Monitor.new(settings: Settings, tolerance: Tolerance) -> Monitor {
 
 // After a Problem, the monitor can go on with the next line.
 pub fn Monitor.read_line(edit self, bytes: [u8], has_ending: Bool = true) -> Outcome {
-  claim @encoder.settings == old @encoder.settings
-    and @tolerances.initial == old @tolerances.initial
+  claim @settings() == (old self).settings()
   claim @encoder.sent
     == if succeeds { old @encoder.sent + result.messages } else { old @encoder.sent }
 
@@ -185,18 +197,21 @@ spec fn Monitor.with_taken(
 ) -> SpecMap<Int, Reading> {
   point = taken else return readings
   tolerance = in_force(@heard_tolerances, @tolerances.initial, point.time)
-  readings.with_entry(point.time, Reading { point, tolerance })
+  readings.with_entry(point.time, Reading {
+    point,
+    tolerance,
+    heartbeat: @heartbeats.value_at(point.time),
+  })
 }
 
 // Takes any reading that's still waiting, and returns the last messages.
 pub fn Monitor.finish(edit self) -> List<Message> {
-  claim @encoder.settings == old @encoder.settings
-    and @tolerances.initial == old @tolerances.initial
+  claim @settings() == (old self).settings()
   claim @encoder.sent == old @encoder.sent + result and @encoder.has_sent_all()
   claim @encoder.readings == @with_taken(old @encoder.readings, old @waiting)
   claim @waiting is none and @heard_tolerances == old @heard_tolerances
   claim every each in result {
-    encoder.is_needed(each, @encoder.readings, @encoder.settings)
+    encoder.is_needed(each, @encoder.readings, @encoder.threshold)
   }
 
   var messages = List<Message>()
@@ -253,7 +268,11 @@ fn Monitor.take_reading(edit self, point: Point) -> List<Message> {
 
 // This is only called as a point is taken, so a control counts for one that was waiting.
 fn Monitor.reading_for(self, point: Point) -> Reading {
-  Reading { point, tolerance: @tolerances.value_at(point.time) }
+  Reading {
+    point,
+    tolerance: @tolerances.value_at(point.time),
+    heartbeat: @heartbeats.value_at(point.time),
+  }
 }
 
 // A late control is reported, but it still counts for the readings to come.

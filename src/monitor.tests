@@ -10,12 +10,12 @@ type Lead = Int where -3 <= it <= 4
 type Line = reading(Minutes?, Step, SmallLevel) | control(Lead, SmallTolerance) | garbage
 
 const promised = 5
-const usual = Settings { threshold: streets.threshold, heartbeat: 30 }
+const usual = Settings { threshold: streets.threshold, tolerance: promised, heartbeat: 30 }
 
 test "a monitor takes the readings that a plain model does, with the same tolerances" (
   lines: List<(Origin, Line)>,
 ) {
-  var station = Monitor(usual, promised), sent = List<Message>()
+  var station = Monitor(usual), sent = List<Message>()
   var controls = List<Control<Tolerance>>(), readings = List<Reading>(), waiting: Point? = none
   for (origin, line) in lines {
     latest = readings.last()?.point.time
@@ -33,7 +33,7 @@ test "a monitor takes the readings that a plain model does, with the same tolera
         } else {
           match waiting.take() {
             some(other) if other.time < point.time =>
-              readings.push(reading_under(controls, other, promised))
+              readings.push(reading_under(controls, other, promised, usual.heartbeat))
             some(other) => expected = :misdated(other.time)
             none => {}
           }
@@ -41,7 +41,7 @@ test "a monitor takes the readings that a plain model does, with the same tolera
           if readings.last() is some(last) and point.time > last.point.time + 60 {
             waiting = point
           } else {
-            readings.push(reading_under(controls, point, promised))
+            readings.push(reading_under(controls, point, promised, usual.heartbeat))
           }
         }
       }
@@ -67,12 +67,15 @@ test "a monitor takes the readings that a plain model does, with the same tolera
     sent.extend(outcome.messages)
   }
 
-  if waiting is some(point) { readings.push(reading_under(controls, point, promised)) }
-  expect sent + station.finish() == encode_all(readings, usual)
+  if waiting is some(point) {
+    readings.push(reading_under(controls, point, promised, usual.heartbeat))
+  }
+
+  expect sent + station.finish() == encode_all(readings)
 }
 
 test "nothing is sent while a reading waits, even if it's loud" {
-  var station = Monitor(usual, promised)
+  var station = Monitor(usual)
   for (line, times_sent) in [
     ("00:00Z,1.0", "0"),
     ("00:01Z,1.0", ""),
@@ -85,14 +88,14 @@ test "nothing is sent while a reading waits, even if it's loud" {
 }
 
 test "a control that's too loose doesn't replace the one for its second" {
-  var station = Monitor(usual, promised)
+  var station = Monitor(usual)
   _ = station.read_line("1970-01-01T00:00:20Z,tolerance,0")
   expect station.read_line("1970-01-01T00:00:20Z,tolerance,0.6") fails :too_loose(5)
   expect station.tolerances.value_at(20) == 0
 }
 
 test "a line that isn't UTF-8 doesn't stop the monitor" {
-  var station = Monitor(usual, promised)
+  var station = Monitor(usual)
   expect station.read_line([0xff, ',', '1']) fails :not_understood
   expect station.read_line("1970-01-01T00:00:00Z,1.0").messages.size == 1
 }
@@ -108,7 +111,7 @@ test "a reading is only ever sent for the second that it names" (
   local = calendar.Timestamp.parse(utc).format_with_offset(offset)
   for second in 0..=60 {
     written = "{local[..17]}{second.zero_pad(2)}{local[19..]}"
-    var station = Monitor(usual, promised)
+    var station = Monitor(usual)
     outcome = station.read_line("{written},60.0") catch _ {
       expect second == 60
       continue

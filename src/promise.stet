@@ -35,7 +35,7 @@ pub spec fn follow_one_another(runs: [Encoder]) -> Bool {
 }
 
 pub spec fn is_faithful_to(run: Encoder, time: Int, estimate: Estimate) -> Bool {
-  run.readings.get(time) is some(reading) and is_faithful(estimate, reading, run.settings.threshold)
+  run.readings.get(time) is some(reading) and is_faithful(estimate, reading, run.threshold)
 }
 
 // Whatever is lost, repeated or reordered, and even if a restart turns the clock back, each level
@@ -274,7 +274,7 @@ proof fn span_is_faithful(runs: [Encoder], received: [Message], span: Span, time
 
   if span.known is :line(start, end, tolerance) {
     prove any run in runs {
-      encoder.stays_near(start, end, tolerance, run.readings, run.settings.threshold)
+      encoder.stays_near(start, end, tolerance, run.readings, run.threshold)
     }
   }
 }

@@ -1,7 +1,7 @@
 // Made-up readings for the tests.
-import ./encoder { Encoder, Reading, Settings }
+import ./encoder { Encoder, Reading }
 import ./line { Point }
-import ./message { Message }
+import ./message { Heartbeat, Message }
 import ./schedule { Control }
 import ./units { Level, Tolerance }
 
@@ -17,9 +17,13 @@ pub type Event =
   | drift(from: SmallLevel, to: SmallLevel, seconds: Seconds)
   | skip(Seconds)
   | tolerance(SmallTolerance)
+  | heartbeat(SmallHeartbeat)
 
-pub fn readings_of(events: [Event], start: Int = 0) -> List<Reading> {
-  var readings = List<Reading>(), time = start, tolerance: Tolerance = 2
+pub fn readings_of(events: [Event], first_heartbeat: Heartbeat, start: Int = 0) -> List<Reading> {
+  var readings = List<Reading>()
+  var time = start
+  var tolerance: Tolerance = 2
+  var heartbeat = first_heartbeat
   for event in events {
     var levels = List<Level>()
     match event {
@@ -29,10 +33,11 @@ pub fn readings_of(events: [Event], start: Int = 0) -> List<Reading> {
       }
       :skip(seconds) => time += seconds
       :tolerance(next) => tolerance = next
+      :heartbeat(next) => heartbeat = next
     }
 
     for level in levels {
-      readings.push(Reading { point: Point { time, level }, tolerance })
+      readings.push(Reading { point: Point { time, level }, tolerance, heartbeat })
       time += 1
     }
   }
@@ -40,13 +45,18 @@ pub fn readings_of(events: [Event], start: Int = 0) -> List<Reading> {
   readings
 }
 
-pub fn reading_under(controls: [Control<Tolerance>], point: Point, promised: Tolerance) -> Reading {
+pub fn reading_under(
+  controls: [Control<Tolerance>],
+  point: Point,
+  promised: Tolerance,
+  heartbeat: Heartbeat,
+) -> Reading {
   current = controls.sorted_by(each => each.time).last_where(each => each.time <= point.time)
-  Reading { point, tolerance: current?.value else promised }
+  Reading { point, tolerance: current?.value else promised, heartbeat }
 }
 
-pub fn encode_all(readings: [Reading], settings: Settings) -> List<Message> {
-  var encoder = Encoder(settings), messages = List<Message>()
+pub fn encode_all(readings: [Reading], loud_above: Level = threshold) -> List<Message> {
+  var encoder = Encoder(loud_above), messages = List<Message>()
   for reading in readings { messages.append(encoder.add(reading)) }
   messages + encoder.finish()
 }
