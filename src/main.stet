@@ -9,21 +9,22 @@ import ./assessment { Rules }
 import ./calendar { Calendar, Division }
 import ./decoder
 import ./events
-import ./message { Heartbeat, Message }
+import ./message { Message }
 import ./monitor { Monitor, Settings }
 import ./report
 import ./units { Decibels }
 
 // Sends sound levels as occasional turning points, and rebuilds them within a promised error.
 type Command =
-  | encode(file: cli.File?, Encode)  // turn lines of TIME,LEVEL and TIME,tolerance,DB into messages
+  // turn lines of TIME,LEVEL and TIME,tolerance,DB and TIME,heartbeat,DURATION into messages
+  | encode(file: cli.File?, Encode)
   | decode(file: cli.File?, Decode)  // turn messages into a series and its unobserved periods
   | assess(file: cli.File?, Assess)  // turn messages into Leq by local time and a list of events
 
 data Encode {
   tolerance: ToleranceOption = 1.0,  // the most that a reconstructed level may be off by
   threshold: LevelOption = 85.0,     // readings above this are sent exactly
-  heartbeat: HeartbeatOption = 5m,   // the longest wait between messages
+  heartbeat: HeartbeatOption = 5m,   // the longest wait between messages, until a control sets it
 }
 
 data Decode {
@@ -74,8 +75,7 @@ type ZoneOption = Text
   where tzdata.load(it) is not none, "has to be an IANA name, such as Europe/Berlin"
 
 type HeartbeatOption = Duration
-  where it.micros() % 1_000_000 == 0 and Heartbeat.of(it.seconds()) is not none,
-    "has to be whole seconds, from 1s to 10,000 years"
+  where message.to_heartbeat(it) is not none, "has to be whole seconds, from 1s to 10,000 years"
 
 const exit_bad_input = 1
 const exit_cannot_run = 2

@@ -54,7 +54,7 @@ test "a bad line is reported, and no line is drawn over its second" with scenari
     ("00:01Z,60.04", "expected a level in whole tenths of a decibel, from -999.9 to 999.9"),
     ("00:01.5Z,60", "expected a time in whole seconds, such as 2027-01-07T22:00:00Z"),
     ("00:00Z,60", "the reading isn't later than the one at 2027-01-07T22:00:00Z"),
-    ("00:01Z", "expected TIME,LEVEL or TIME,tolerance,DB"),
+    ("00:01Z", "expected TIME,LEVEL or TIME,tolerance,DB or TIME,heartbeat,DURATION"),
     ("00:01Z,tolerance,-1", "expected a tolerance in whole tenths of a decibel, from 0 to 999.9"),
     ("00:01Z,tolerance,1.1", "a control can't loosen the tolerance past 1.0"),
   )
@@ -109,6 +109,139 @@ test "a late control is reported, and holds from the next reading" with scenario
       "00:03Z,50.4,control,line:3:50.0,1.0,300",
       "00:06Z,50.0,end,line:3:50.4,0.5,300",
     ])
+  })
+}
+
+// A steady 60 dB, for the seconds from `first` to `last`.
+fn hum(first: Int, last: Int) -> Text {
+  var text = ""
+  for second in first..=last { text += rows(["00:{second.zero_pad(2)}Z,60.0"]) }
+  text
+}
+
+fn bad_heartbeat(line_number: Int) -> Text {
+  problem = "expected a heartbeat such as 45s, in whole seconds from 1s to 10,000 years"
+  "noise: line {line_number}: {problem}\n"
+}
+
+test "a control shortens the heartbeat from its time on" with scenarios {
+  input = rows(["00:04Z,heartbeat,2s"]) + hum(0, 9)
+  stdout = rows([
+    "00:00Z,60.0,start,first,1.0,300,e04994f7",
+    "00:04Z,60.0,heartbeat,line:4:60.0,1.0,2,73b5598e",
+    "00:06Z,60.0,heartbeat,line:2:60.0,1.0,2,d8c5d5bf",
+    "00:08Z,60.0,heartbeat,line:2:60.0,1.0,2,de570ec9",
+    "00:09Z,60.0,end,line:1:60.0,1.0,2,7afbd408",
+  ])
+  with_tool(() => {
+    expect run_command("encode", input: input) == CommandResult { stdout }
+  })
+}
+
+test "a control can make the heartbeat longer than the option's" with scenarios {
+  input = rows(["00:00Z,heartbeat,30m"]) + hum(0, 6)
+  stdout = rows([
+    "00:00Z,60.0,start,first,1.0,1800,73f86839",
+    "00:06Z,60.0,end,line:6:60.0,1.0,1800,3fbb971d",
+  ])
+  with_tool(() => {
+    expect run_command("encode --heartbeat 2s", input: input) == CommandResult { stdout }
+  })
+}
+
+test "a message gives the heartbeat at its own reading, even if it's sent later" with scenarios {
+  input = rows(["00:02Z,heartbeat,5s", "00:00Z,60.0", "00:01Z,60.0", "00:02Z,90.0"]) + hum(3, 9)
+  stdout = rows([
+    "00:00Z,60.0,start,first,1.0,3,110cf19b",
+    "00:01Z,60.0,turn,line:1:60.0,1.0,3,a16bd4bd",
+    "00:02Z,90.0,loud,line:1:60.0,1.0,5,1ac90fdd",
+    "00:03Z,60.0,turn,line:1:90.0,1.0,5,c1c2ec15",
+    "00:08Z,60.0,heartbeat,line:5:60.0,1.0,5,34ab72e5",
+    "00:09Z,60.0,end,line:1:60.0,1.0,5,e49f41ab",
+  ])
+  with_tool(() => {
+    expect run_command("encode --heartbeat 3s", input: input) == CommandResult { stdout }
+  })
+}
+
+test "start and loud come before a sign of life that a control made due" with scenarios {
+  input = hum(0, 2)
+    + rows(["00:03Z,heartbeat,1s", "00:03Z,90.0", "00:04Z,60.0", "00:06Z,60.0", "00:07Z,60.0"])
+  stdout = rows([
+    "00:00Z,60.0,start,first,1.0,300,e04994f7",
+    "00:02Z,60.0,turn,line:2:60.0,1.0,300,dded5e97",
+    "00:03Z,90.0,loud,line:1:60.0,1.0,1,21c428cc",
+    "00:04Z,60.0,heartbeat,line:1:90.0,1.0,1,831424a9",
+    "00:06Z,60.0,start,gap:2,1.0,1,797fd226",
+    "00:07Z,60.0,heartbeat,line:1:60.0,1.0,1,f9cc413d",
+  ])
+  with_tool(() => {
+    expect run_command("encode", input: input) == CommandResult { stdout }
+  })
+}
+
+test "controls of both kinds can come in any order, and for the same second" with scenarios {
+  input = rows([
+    "00:07Z,heartbeat,1s", "00:03Z,heartbeat,4s", "00:03Z,tolerance,0.5", "00:03Z,heartbeat,2s",
+    "00:06Z,tolerance,0.5",
+  ]) + hum(0, 8)
+  stdout = rows([
+    "00:00Z,60.0,start,first,1.0,300,e04994f7",
+    "00:02Z,60.0,control,line:2:60.0,1.0,300,8578511c",
+    "00:04Z,60.0,heartbeat,line:2:60.0,0.5,2,a7231735",
+    "00:06Z,60.0,heartbeat,line:2:60.0,0.5,2,e36e3ee4",
+    "00:07Z,60.0,heartbeat,line:1:60.0,0.5,1,c267aa66",
+    "00:08Z,60.0,heartbeat,line:1:60.0,0.5,1,0b6b66d8",
+  ])
+  with_tool(() => {
+    expect run_command("encode", input: input) == CommandResult { stdout }
+  })
+}
+
+test "a late heartbeat control is reported, and holds from the next reading" with scenarios {
+  input = hum(0, 3) + rows(["00:01Z,heartbeat,2s"]) + hum(4, 7)
+  stdout = rows([
+    "00:00Z,60.0,start,first,1.0,300,e04994f7",
+    "00:04Z,60.0,heartbeat,line:4:60.0,1.0,2,73b5598e",
+    "00:06Z,60.0,heartbeat,line:2:60.0,1.0,2,d8c5d5bf",
+    "00:07Z,60.0,end,line:1:60.0,1.0,2,4546c133",
+  ])
+  stderr = "noise: line 5: the control came too late for readings up to 2027-01-07T22:00:03Z\n"
+  with_tool(() => {
+    expect run_command("encode", input: input) == CommandResult { exit_code: 1, stdout, stderr }
+  })
+}
+
+test "a control with a bad heartbeat is reported and skipped" with scenarios {
+  input = rows([
+    "00:00Z,60.0", "00:01Z,heartbeat,0s", "00:01Z,heartbeat,1500ms", "00:01Z,heartbeat,often",
+  ]) + hum(1, 4)
+  stdout = rows([
+    "00:00Z,60.0,start,first,1.0,3,110cf19b",
+    "00:03Z,60.0,heartbeat,line:3:60.0,1.0,3,7363ed2c",
+    "00:04Z,60.0,end,line:1:60.0,1.0,3,97499ac9",
+  ])
+  stderr = bad_heartbeat(2) + bad_heartbeat(3) + bad_heartbeat(4)
+  with_tool(() => {
+    expect run_command("encode --heartbeat 3s", input: input)
+      == CommandResult { exit_code: 1, stdout, stderr }
+  })
+}
+
+test "a reading gets the heartbeat of a control that came as it waited" with scenarios {
+  input = rows([
+    "00:00Z,60.0", "00:01Z,60.0", "02:00Z,60.0", "02:00Z,heartbeat,2s", "02:01Z,60.0",
+    "02:02Z,60.0", "02:03Z,60.0",
+  ])
+  stdout = rows([
+    "00:00Z,60.0,start,first,1.0,300,e04994f7",
+    "00:01Z,60.0,end,line:1:60.0,1.0,300,87dcde21",
+    "02:00Z,60.0,start,gap:119,1.0,2,e91b86fa",
+    "02:02Z,60.0,heartbeat,line:2:60.0,1.0,2,903f7b98",
+    "02:03Z,60.0,end,line:1:60.0,1.0,2,2aedaef7",
+  ])
+  with_tool(() => {
+    expect run_command("encode", input: input) == CommandResult { stdout }
   })
 }
 

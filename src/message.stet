@@ -11,6 +11,12 @@ import ./units { Level, Second, Tolerance }
 // The most seconds between messages from a monitor that's measuring.
 pub type Heartbeat = Int where 1 <= it <= units.last_second - units.first_second
 
+// Returns none for a duration that isn't whole seconds, or is out of range.
+pub fn to_heartbeat(duration: Duration) -> Heartbeat? {
+  if duration.micros() % 1_000_000 != 0 { return none }
+  Heartbeat.of(duration.seconds())
+}
+
 // Why a point was sent. This is for people, and the decoder doesn't depend on it.
 pub type Reason =
   | start      // It's the first reading, or the first after some seconds without one.

@@ -18,6 +18,7 @@ pub type Problem =
   | bad_level
   | cut_short
   | bad_tolerance
+  | bad_heartbeat
   | out_of_order(latest: Second)
   | misdated(skipped: Second)
   | too_loose(promised: Tolerance)
@@ -25,12 +26,13 @@ pub type Problem =
 
 pub fn Problem.explain(self) -> Text {
   match self {
-    :not_understood => "expected TIME,LEVEL or TIME,tolerance,DB"
+    :not_understood => "expected TIME,LEVEL or TIME,tolerance,DB or TIME,heartbeat,DURATION"
     :bad_time => "expected a time in whole seconds, such as 2027-01-07T22:00:00Z"
     :leap_second => "the series has no place for a leap second"
     :bad_level => "expected a level in whole tenths of a decibel, from -999.9 to 999.9"
     :cut_short => "the line has no ending, so its level may be cut short"
     :bad_tolerance => "expected a tolerance in whole tenths of a decibel, from 0 to 999.9"
+    :bad_heartbeat => "expected a heartbeat such as 45s, in whole seconds from 1s to 10,000 years"
     :out_of_order(latest) => "the reading isn't later than the one at {units.time_text(latest)}"
     :misdated(skipped) =>
       "the reading dated {units.time_text(skipped)} is skipped, since this one is earlier"
@@ -50,18 +52,22 @@ pub type Monitor {
   pub readonly heartbeats: Schedule<Heartbeat>,
   pub readonly waiting: Point?,  // A reading that the next one will show to be good or misdated.
   pub readonly heard_tolerances: ProofOnly<List<Heard<Tolerance>>>,
+  pub readonly heard_heartbeats: ProofOnly<List<Heard<Heartbeat>>>,
 }
-  // Each reading was encoded with the tolerance that was then in force.
+  // Each reading was encoded with the tolerance and the heartbeat that were then in force. Each
+  // of those depends only on the controls of its own kind.
   claim every time: Int {
     if @encoder.readings.get(time) is some(reading) {
       reading.tolerance == in_force(@heard_tolerances, @tolerances.initial, time)
         and reading.tolerance <= @tolerances.initial
+        and reading.heartbeat == in_force(@heard_heartbeats, @heartbeats.initial, time)
     }
   }
-  // The schedule is right for the readings to come.
+  // The schedules are right for the readings to come.
   claim every time: Int {
     if is_after(time, @encoder.latest()) {
       is_current(control_in_force(@heard_tolerances, time), @tolerances.controls, time)
+        and is_current(control_in_force(@heard_heartbeats, time), @heartbeats.controls, time)
     }
   }
   claim every control in @tolerances.controls { control.value <= @tolerances.initial }
@@ -120,6 +126,7 @@ pub fn Monitor.new(settings: Settings) -> Monitor {
   claim result.settings() == settings
   claim result.encoder.sent.is_empty()
     and result.heard_tolerances.is_empty()
+    and result.heard_heartbeats.is_empty()
     and result.waiting is none
 
   Monitor {
@@ -128,6 +135,7 @@ pub fn Monitor.new(settings: Settings) -> Monitor {
     heartbeats: Schedule(settings.heartbeat),
     waiting: none,
     heard_tolerances: proof_only([]),
+    heard_heartbeats: proof_only([]),
   }
 }
 
@@ -155,7 +163,7 @@ pub fn Monitor.read_line(edit self, bytes: [u8], has_ending: Bool = true) -> Out
       and (fails or result.misdated is none)
   }
 
-  // A control is accepted just if it keeps the promised tolerance.
+  // A tolerance control is accepted just if it keeps the promised tolerance.
   claim if parse_input(bytes, has_ending) returns :tolerance(control)
       and control.value <= @tolerances.initial {
     @heard_tolerances == old @heard_tolerances + [Heard { control, latest: @encoder.latest() }]
@@ -164,11 +172,28 @@ pub fn Monitor.read_line(edit self, bytes: [u8], has_ending: Bool = true) -> Out
     @heard_tolerances == old @heard_tolerances
   }
 
+  // Any heartbeat control is accepted, and no other line changes the heartbeat.
+  claim if parse_input(bytes, has_ending) returns :heartbeat(control) {
+    @heard_heartbeats == old @heard_heartbeats + [Heard { control, latest: @encoder.latest() }]
+      and succeeds == is_after(control.time, @encoder.latest())
+  } else {
+    @heard_heartbeats == old @heard_heartbeats
+  }
+
+  // It sends nothing, doesn't end a line, and leaves the tolerances alone.
+  claim if parse_input(bytes, has_ending) returns :heartbeat(_) {
+    identical(@encoder, old @encoder) and identical(@tolerances, old @tolerances)
+  }
+
   match parse_input(bytes, has_ending) {
     :heading => Outcome {}
     :reading(point) => @measure(point)
     :tolerance(control) => {
       @set_tolerance(control)
+      Outcome {}
+    }
+    :heartbeat(control) => {
+      @set_heartbeat(control)
       Outcome {}
     }
   }
@@ -189,7 +214,7 @@ spec fn has_accepted(before: Monitor, point: Point, after: Monitor, misdated: Se
     }
 }
 
-// Adds a point, if there is one, under the tolerance that the controls so far put in force for it.
+// Adds a point, if there is one, under the settings that the controls so far put in force for it.
 spec fn Monitor.with_taken(
   self,
   readings: SpecMap<Int, Reading>,
@@ -197,11 +222,8 @@ spec fn Monitor.with_taken(
 ) -> SpecMap<Int, Reading> {
   point = taken else return readings
   tolerance = in_force(@heard_tolerances, @tolerances.initial, point.time)
-  readings.with_entry(point.time, Reading {
-    point,
-    tolerance,
-    heartbeat: @heartbeats.value_at(point.time),
-  })
+  heartbeat = in_force(@heard_heartbeats, @heartbeats.initial, point.time)
+  readings.with_entry(point.time, Reading { point, tolerance, heartbeat })
 }
 
 // Takes any reading that's still waiting, and returns the last messages.
@@ -275,17 +297,29 @@ fn Monitor.reading_for(self, point: Point) -> Reading {
   }
 }
 
-// A late control is reported, but it still counts for the readings to come.
 fn Monitor.set_tolerance(edit self, control: Control<Tolerance>) {
   if control.value > @tolerances.initial { fail Problem.too_loose(@tolerances.initial) }
   @tolerances.add(control)
   @heard_tolerances = proof_only(@heard_tolerances + [Heard { control, latest: @encoder.latest() }])
-  if @encoder.latest() is some(latest) and control.time <= latest {
-    fail Problem.late_control(latest)
-  }
+  @report_if_late(control.time)
 }
 
-type Input = heading | reading(Point) | tolerance(Control<Tolerance>)
+fn Monitor.set_heartbeat(edit self, control: Control<Heartbeat>) {
+  @heartbeats.add(control)
+  @heard_heartbeats = proof_only(@heard_heartbeats + [Heard { control, latest: @encoder.latest() }])
+  @report_if_late(control.time)
+}
+
+// A late control is reported, but it still counts for the readings to come.
+fn Monitor.report_if_late(self, time: Second) {
+  if @encoder.latest() is some(latest) and time <= latest { fail Problem.late_control(latest) }
+}
+
+type Input =
+  | heading
+  | reading(Point)
+  | tolerance(Control<Tolerance>)
+  | heartbeat(Control<Heartbeat>)
 
 fn parse_input(bytes: [u8], has_ending: Bool) -> Input {
   text = bytes.utf8() else fail Problem.not_understood
@@ -299,6 +333,8 @@ fn parse_input(bytes: [u8], has_ending: Bool) -> Input {
     }
     [time, "tolerance", tolerance] =>
       :tolerance(Control { time: parse_time(time), value: parse_tolerance(tolerance) })
+    [time, "heartbeat", heartbeat] =>
+      :heartbeat(Control { time: parse_time(time), value: parse_heartbeat(heartbeat) })
     else => fail Problem.not_understood
   }
 }
@@ -309,4 +345,9 @@ fn parse_level(text: Str) -> Level { units.parse_level(text) else fail Problem.b
 
 fn parse_tolerance(text: Str) -> Tolerance {
   units.parse_tolerance(text) else fail Problem.bad_tolerance
+}
+
+fn parse_heartbeat(text: Str) -> Heartbeat {
+  duration = units.parse_duration(text) else fail Problem.bad_heartbeat
+  message.to_heartbeat(duration) else fail Problem.bad_heartbeat
 }

@@ -1,5 +1,6 @@
 // Times and sound levels. Both are whole numbers inside the program, so nothing depends on how
 // floats round.
+import cli
 import time
 
 // These are the ends of the years 0 to 9999, which are all that RFC 3339 can write.
@@ -33,6 +34,16 @@ pub fn to_second(moment: Moment) -> Second? {
 }
 
 pub fn time_text(second: Second) -> Text { "{time.Timestamp.of(Moment.from_seconds(second))}" }
+
+data DurationOption { value: Duration }
+
+DurationOption is cli.Cli
+
+// Reads a duration just as an option's is read. time.parse_duration would round 1.0000001s to 1s.
+pub fn parse_duration(text: Str) -> Duration? {
+  option = cli.parse<DurationOption>("noise", ["--value={text}"]) catch _ { return none }
+  option.value
+}
 
 pub fn parse_level(text: Str) -> Level? { Level.of((try Decibels.read(text)).units) }
 
