@@ -245,6 +245,53 @@ test "a reading gets the heartbeat of a control that came as it waited" with sce
   })
 }
 
+test "a control takes just the durations that --heartbeat does" with scenarios {
+  good = [
+    ("1s", 1),
+    ("45s", 45),
+    ("30m", 1800),
+    ("1h30m", 5400),
+    ("1h 30m", 5400),
+    ("1.5m", 90),
+    ("2000ms", 2),
+    ("+5s", 5),
+    ("PT5M", 300),
+    ("7d", 604_800),
+    ("315569519999s", 315_569_519_999),
+  ]
+  bad = [
+    "", "0", "300", "-5s", "999ms", "1.0000001s", "1s1ns", "5M", "315569520000s",
+    "99999999999999999999h", "--help", "5s --value 6s",
+  ]
+  with_tool(() => {
+    for (text, seconds) in good {
+      by_option = run_command("encode '--heartbeat={text}'", input: hum(0, 0))
+      expect bodies(by_option.stdout) == rows(["00:00Z,60.0,start,first,1.0,{seconds}"])
+      expect run_command("encode", input: rows(["00:00Z,heartbeat,{text}"]) + hum(0, 0))
+        == CommandResult { stdout: by_option.stdout }
+    }
+
+    stdout = run_command("encode", input: hum(0, 0)).stdout
+    for text in bad {
+      expect run_command("encode '--heartbeat={text}'", input: hum(0, 0)).exit_code == 2
+      expect run_command("encode", input: rows(["00:00Z,heartbeat,{text}"]) + hum(0, 0))
+        == CommandResult { exit_code: 1, stdout, stderr: bad_heartbeat(1) }
+    }
+  })
+}
+
+test "a longer heartbeat is announced when the shorter one runs out" with scenarios {
+  input = rows(["00:01Z,heartbeat,10s"]) + hum(0, 15)
+  with_tool(() => {
+    expect bodies(run_command("encode --heartbeat 3s", input: input).stdout) == rows([
+      "00:00Z,60.0,start,first,1.0,3",
+      "00:03Z,60.0,heartbeat,line:3:60.0,1.0,10",
+      "00:13Z,60.0,heartbeat,line:10:60.0,1.0,10",
+      "00:15Z,60.0,end,line:2:60.0,1.0,10",
+    ])
+  })
+}
+
 test "a wrong option or a missing file exits with 2" with scenarios {
   with_tool(() => {
     for option in [
@@ -577,7 +624,8 @@ fn Jump.seconds(self) -> Int {
 type GoodLine =
   | next(streets.SmallLevel)
   | after(Jump, streets.SmallLevel)
-  | control(Jump, streets.SmallTolerance)
+  | tolerance(Jump, streets.SmallTolerance)
+  | heartbeat(Jump, streets.SmallHeartbeat)
 
 fn reading_line(time: Int, level: Int) -> Text {
   "{units.time_text(time)},{units.decibels_text(level)}\n"
@@ -590,16 +638,22 @@ test "readings in order are all encoded, and a stray one among them changes no m
 ) with scenarios {
   // For each line, `next_times` has the time of the first reading from that line on.
   var lines: List<Text> = [reading_line(0, 0)], next_times: List<Int> = [0], now = 0
-  var controls = List<Control<units.Tolerance>>()
+  var controls = streets.Controls {}
   var points: List<Point> = [Point { time: 0, level: 0 }]
   for each in good {
     (seconds, level) = match each {
       :next(level) => (1, level)
       :after(jump, level) => (jump.seconds(), level)
-      :control(jump, tolerance) => {
+      :tolerance(jump, tolerance) => {
         time = now + jump.seconds()
-        controls.push(Control { time, value: tolerance })
+        controls.tolerances.push(Control { time, value: tolerance })
         lines.push("{units.time_text(time)},tolerance,{units.decibels_text(tolerance)}\n")
+        continue
+      }
+      :heartbeat(jump, heartbeat) => {
+        time = now + jump.seconds()
+        controls.heartbeats.push(Control { time, value: heartbeat })
+        lines.push("{units.time_text(time)},heartbeat,{heartbeat}s\n")
         continue
       }
     }
@@ -610,7 +664,8 @@ test "readings in order are all encoded, and a stray one among them changes no m
     next_times.grow_to(lines.size, now)
   }
 
-  readings = points.map(point => streets.reading_under(controls, point, 10, 300))
+  settings = Settings { threshold: streets.threshold, tolerance: 10, heartbeat: 300 }
+  readings = points.map(point => streets.reading_under(controls, point, settings))
   sent = streets.encode_all(readings)
   command = "encode --threshold {units.decibels_text(streets.threshold)}"
   with_tool(() => {

@@ -1,5 +1,5 @@
 import time as calendar
-import ./streets { SmallLevel, SmallTolerance, encode_all, reading_under }
+import ./streets { Controls, SmallLevel, SmallTolerance, encode_all, reading_under }
 
 // Each line is dated from the last reading taken or from the waiting one, so that late controls and
 // ties are common. A reading is close to a whole number of minutes after it.
@@ -7,16 +7,24 @@ type Origin = taken | waiting
 type Minutes = Int where 0 <= it <= 2
 type Step = Int where -1 <= it <= 2
 type Lead = Int where -3 <= it <= 4
-type Line = reading(Minutes?, Step, SmallLevel) | control(Lead, SmallTolerance) | garbage
+type Wait = Int where 0 <= it <= 5
+
+type Line =
+  | reading(Minutes?, Step, SmallLevel)
+  | tolerance(Lead, SmallTolerance)
+  | heartbeat(Lead, Wait)
+  | garbage
 
 const promised = 5
 const usual = Settings { threshold: streets.threshold, tolerance: promised, heartbeat: 30 }
 
-test "a monitor takes the readings that a plain model does, with the same tolerances" (
+test "a monitor takes the readings that a plain model does, with the same tolerances and heartbeats" (
   lines: List<(Origin, Line)>,
+  heartbeat: streets.SmallHeartbeat,
 ) {
-  var station = Monitor(usual), sent = List<Message>()
-  var controls = List<Control<Tolerance>>(), readings = List<Reading>(), waiting: Point? = none
+  settings = Settings { ..usual, heartbeat }
+  var station = Monitor(settings), sent = List<Message>()
+  var controls = Controls {}, readings = List<Reading>(), waiting: Point? = none
   for (origin, line) in lines {
     latest = readings.last()?.point.time
     now = latest else 0
@@ -33,7 +41,7 @@ test "a monitor takes the readings that a plain model does, with the same tolera
         } else {
           match waiting.take() {
             some(other) if other.time < point.time =>
-              readings.push(reading_under(controls, other, promised, usual.heartbeat))
+              readings.push(reading_under(controls, other, settings))
             some(other) => expected = :misdated(other.time)
             none => {}
           }
@@ -41,17 +49,27 @@ test "a monitor takes the readings that a plain model does, with the same tolera
           if readings.last() is some(last) and point.time > last.point.time + 60 {
             waiting = point
           } else {
-            readings.push(reading_under(controls, point, promised, usual.heartbeat))
+            readings.push(reading_under(controls, point, settings))
           }
         }
       }
-      :control(lead, tolerance) => {
+      :tolerance(lead, tolerance) => {
         time = base + lead
         text = "{units.time_text(time)}, tolerance, {units.decibels_text(tolerance)}"
         if tolerance > promised {
           expected = :too_loose(promised)
         } else {
-          controls.push(Control { time, value: tolerance })
+          controls.tolerances.push(Control { time, value: tolerance })
+          if latest is not none and time <= now { expected = :late_control(now) }
+        }
+      }
+      :heartbeat(lead, seconds) => {
+        time = base + lead
+        text = "{units.time_text(time)}, heartbeat, {seconds}s"
+        if seconds == 0 {
+          expected = :bad_heartbeat
+        } else {
+          controls.heartbeats.push(Control { time, value: seconds })
           if latest is not none and time <= now { expected = :late_control(now) }
         }
       }
@@ -67,9 +85,7 @@ test "a monitor takes the readings that a plain model does, with the same tolera
     sent.extend(outcome.messages)
   }
 
-  if waiting is some(point) {
-    readings.push(reading_under(controls, point, promised, usual.heartbeat))
-  }
+  if waiting is some(point) { readings.push(reading_under(controls, point, settings)) }
 
   expect sent + station.finish() == encode_all(readings)
 }

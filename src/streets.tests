@@ -2,6 +2,7 @@
 import ./encoder { Encoder, Reading }
 import ./line { Point }
 import ./message { Heartbeat, Message }
+import ./monitor { Settings }
 import ./schedule { Control }
 import ./units { Level, Tolerance }
 
@@ -45,14 +46,22 @@ pub fn readings_of(events: [Event], first_heartbeat: Heartbeat, start: Int = 0) 
   readings
 }
 
-pub fn reading_under(
-  controls: [Control<Tolerance>],
-  point: Point,
-  promised: Tolerance,
-  heartbeat: Heartbeat,
-) -> Reading {
-  current = controls.sorted_by(each => each.time).last_where(each => each.time <= point.time)
-  Reading { point, tolerance: current?.value else promised, heartbeat }
+// The controls that a monitor has accepted, as they came.
+pub data Controls {
+  tolerances: List<Control<Tolerance>> = [],
+  heartbeats: List<Control<Heartbeat>> = [],
+}
+
+pub fn reading_under(controls: Controls, point: Point, settings: Settings) -> Reading {
+  Reading {
+    point,
+    tolerance: latest_value(controls.tolerances, point.time) else settings.tolerance,
+    heartbeat: latest_value(controls.heartbeats, point.time) else settings.heartbeat,
+  }
+}
+
+fn latest_value<T: Plain>(controls: [Control<T>], time: Int) -> T? {
+  controls.sorted_by(each => each.time).last_where(each => each.time <= time)?.value
 }
 
 pub fn encode_all(readings: [Reading], loud_above: Level = threshold) -> List<Message> {

@@ -114,3 +114,19 @@ rng.shuffle(sent)
 lost, received = sent[: len(sent) // 10], sent[len(sent) // 10 :]
 assert check(received + received[:100]) >= {message.split(",")[0] for message in lost}
 print(f"{len(readings)} readings took {len(sent)} messages")
+
+# The heartbeat changes each hour, by controls that all come first, and out of order.
+heartbeats = [rng.choice([1, 7, 45, 300, 1800]) for _ in range(DAYS * 24)]
+controls = [f"{stamps[hour * 3600]},heartbeat,{wait}s" for hour, wait in enumerate(heartbeats)]
+rng.shuffle(controls)
+varied = run(["encode"], controls + lines).splitlines()
+assert check(varied) == set(stamps) - set(readings)
+
+due = 0
+for message in varied:
+    time, _, _, link, tolerance, heartbeat, _ = message.split(",")
+    second = second_of(time.replace("Z", "+00:00"))
+    assert int(heartbeat) == heartbeats[second // 3600], message
+    assert tenths(tolerance) == readings[time][1], message
+    assert second <= due or link.startswith("gap"), message
+    due = second + int(heartbeat)
