@@ -179,6 +179,18 @@ pub fn Encoder.add(edit self, reading: Reading) -> List<Message> {
       and reading.point.time - last.point.time < last.heartbeat
   }
 
+  // A reading that's sent at once is a start, or else loud, or else a sign of life.
+  claim if succeeds and result.last() is some(last) and last.point == reading.point {
+    last.reason
+      == if not @readings.has(reading.point.time - 1) {
+        Reason.start
+      } else if reading.point.level > @threshold {
+        Reason.loud
+      } else {
+        Reason.heartbeat
+      }
+  }
+
   // No message is wasted.
   claim if succeeds {
     every each in result { @needs_mid_run(each) }

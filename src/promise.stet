@@ -92,6 +92,19 @@ pub proof fn levels_obey_the_controls(
   losses_never_mislead(runs, received, whole, time)
 }
 
+// Each message gives the heartbeat that was in force at its own reading, whenever it was sent.
+// With no heartbeat control, that's the one that the monitor was started with.
+pub proof fn messages_give_the_heartbeat_in_force(station: Monitor) {
+  claim every each in station.encoder.sent {
+    each.heartbeat
+      == monitor.in_force(station.heard_heartbeats, station.heartbeats.initial, each.point.time)
+  }
+
+  claim if station.heard_heartbeats.is_empty() {
+    every each in station.encoder.sent { each.heartbeat == station.heartbeats.initial }
+  }
+}
+
 // A second is called a conflict just when messages dispute it, whatever the log.
 pub proof fn conflicts_are_disputes(received: [Message], whole: Period, time: Second) {
   claim every span in decoder.decode(received, whole) {
