@@ -86,6 +86,7 @@ pub fn decode(messages: [Message], whole: Period) -> List<Span> {
   dated = Points(messages)
   var speakers = Sweep(messages), spans = List<Span>(), time = Int(whole.first)
   while time <= whole.last {
+    // The spans so far cover the period up to `time`.
     invariant whole.first <= time <= whole.last + 1 and covers(spans, whole.first, time - 1)
 
     speakers.advance(time, proof_only(messages))

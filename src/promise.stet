@@ -150,7 +150,6 @@ pub proof fn no_loss_no_gap(run: Encoder, received: [Message], whole: Period, ti
   }
 
   at = first_at_or_after(run.sent, time)
-  prove received.has(run.sent[at])
   if run.sent[at].point.time != time {
     prove at > 0 and decoder.is_joined(run.sent[at - 1], run.sent[at], received)
 
