@@ -2,6 +2,7 @@
 
 ## Open questions about the spec
 - **May a longer heartbeat put off a sign of life that the last message has already promised?** The ticket goes by the heartbeat in force at a reading. But `decode` only knows the one in the last message, and would call a working monitor `silent` once that ran out, against rule 5. Taken as no: a reading is also sent as a sign of life when the last message is as old as the heartbeat that it gave. That one early message gives the longer heartbeat, and the wait is longer from then on.
+- **Should rule 7 hold when a stray reading makes a control late?** If a reading waits, a stray one confirms it, and a control for the waiting second comes only after that, the control is reported as late. Without the stray, it would have counted for that reading. Left so for both kinds, since the reading's message has been sent by then.
 
 ## What must always hold
 1. With no losses, every second that was measured, and that messages don't dispute, is reconstructed within the tolerance then in force, in whole tenths of a decibel. If a run is cut off, that holds as far as its last message.

@@ -8,7 +8,7 @@ Build it with `stet release -o out/noise`, and put out/ on your PATH.
 
     noise encode [FILE] [--tolerance 1.0] [--threshold 85.0] [--heartbeat 5m]
 
-It reads FILE or standard input, and prints each message as soon as it's decided. A reading is `TIME,LEVEL`, with an RFC 3339 time and a level in whole tenths of a decibel. A control message is `TIME,tolerance,DB`. It sets the tolerance from TIME on, and can come anywhere before the readings that it's for. The encoder doesn't remember it after a restart, so send it again. To stop the encoder, end its input, since a signal loses the readings since the last message.
+It reads FILE or standard input, and prints each message as soon as it's decided. A reading is `TIME,LEVEL`, with an RFC 3339 time and a level in whole tenths of a decibel. A control message is `TIME,tolerance,DB` or `TIME,heartbeat,DURATION`. It sets the tolerance or the heartbeat from TIME on, until another of its kind begins, and can come anywhere before the readings that it's for. The encoder doesn't remember it after a restart, so send it again. To stop the encoder, end its input, since a signal loses the readings since the last message.
 
     $ cat readings.csv
     2027-01-07T22:00:00Z,tolerance,0.5
@@ -28,6 +28,25 @@ It reads FILE or standard input, and prints each message as soon as it's decided
     2027-01-07T22:00:02Z,60.1,end,line:3:61.0,0.5,300,7f08e8f5
 
 A message gives its time, level, reason, link, tolerance, heartbeat in seconds, and a CRC-32 of what's before the last comma. The link `line:2:60.0` means that a line joins it to the message 2 seconds earlier, whose level was 60.0, `gap:2` that nothing was measured in between, and `first` that the encoder has just started. Older encoders wrote just `line:2`, which is still read.
+
+### Changing the heartbeat
+
+A control's DURATION is written as for `--heartbeat`, such as `45s` or `30m`. It may be longer or shorter than `--heartbeat`, which is in force until the first one begins. The control sends nothing itself, and doesn't end a line. Each message gives the heartbeat in force at its own reading.
+
+A reading is sent as a sign of life once the last message is as old as the heartbeat in force, or as the heartbeat that it gave. So a shorter heartbeat counts at once. **A longer one may cost one more sign of life at the old pace,** since `decode` would otherwise call the monitor `silent`:
+
+    $ cat steady.csv
+    2027-01-07T22:00:01Z,heartbeat,30m
+    2027-01-07T22:00:00Z,60.0
+    2027-01-07T22:00:01Z,60.0
+    2027-01-07T22:00:02Z,60.0
+    2027-01-07T22:00:03Z,60.0
+    2027-01-07T22:00:04Z,60.0
+    2027-01-07T22:00:05Z,60.0
+    $ noise encode steady.csv --heartbeat 2s
+    2027-01-07T22:00:00Z,60.0,start,first,1.0,2,660bc10d
+    2027-01-07T22:00:02Z,60.0,heartbeat,line:2:60.0,1.0,1800,bce08750
+    2027-01-07T22:00:05Z,60.0,end,line:3:60.0,1.0,1800,c5232129
 
 ### A misdated reading
 
@@ -132,10 +151,12 @@ The proofs start from what the parsers return, and stop where a message or a row
 
 **Encoding**
 - Every reading that's later than the last one taken is taken, waits or is skipped, just as "A misdated reading" says.
-- A stray reading between two that are in order, dated more than a minute ahead of both, changes no message. That's only tested if a control comes between it and the next reading.
+- A stray reading between two that are in order, dated more than a minute ahead of both, changes no message. That's only tested if a control comes between it and the next reading, and NOTES.md has one such case where it doesn't hold.
 - A reading gets the tolerance then in force. That's the tolerance of the control that began last, among those that had come by the time it was taken, or else `--tolerance`. It's never looser than `--tolerance`.
+- A reading gets its heartbeat in the same way, from the heartbeat controls or else `--heartbeat`, and each message gives its own reading's. Neither kind of control changes what the other sets.
+- A heartbeat control sends no message, and doesn't end a line.
 - A reading above the threshold is sent as soon as it's taken.
-- After each reading that's taken, the last point sent is less than a heartbeat old.
+- After each reading that's taken, the last message is younger than both the heartbeat in force and the one that it gave. The reasons `start` and `loud` come before `heartbeat`.
 - No message is wasted: the reason that each one gives is true, and a run sends no second twice. That doesn't make them the fewest possible, since a line ends at the first reading that it can't reach.
 - `noise encode` encodes with the options that it was given, prints the encoder's messages and no others, and sends the last reading when the input ends.
 
@@ -170,6 +191,7 @@ No index, sum or range check in this program's own code can fail, apart from the
 - Reading and writing text: the options, splitting the input into lines, readings, controls, messages, checksums, and the text of each row. That includes skipping a reading that's cut short or is in a leap second.
 - The energy of a level, and the mean, logarithm and rounding of Leq, which use floats. So it's only tested that the real Leq is from `low` to `high`, and that a stretch that kept its limit is never `over`.
 - Looking up a zone's offsets, and writing local times.
+- That input with no heartbeat control gives the same messages as it did before there were such controls.
 - That every line of input is passed on, and that `noise encode` treats them all as one run.
 - Error messages and exit codes, including those for a misdated reading and for conflicts.
 - That the built program prints each message just once, and without waiting for more input.
