@@ -231,7 +231,8 @@ pub fn Monitor.finish(edit self) -> List<Message> {
   claim @settings() == (old self).settings()
   claim @encoder.sent == old @encoder.sent + result and @encoder.has_sent_all()
   claim @encoder.readings == @with_taken(old @encoder.readings, old @waiting)
-  claim @waiting is none and @heard_tolerances == old @heard_tolerances
+  claim @waiting is none
+  claim @heard_tolerances == old @heard_tolerances and @heard_heartbeats == old @heard_heartbeats
   claim every each in result {
     encoder.is_needed(each, @encoder.readings, @encoder.threshold)
   }
