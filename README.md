@@ -147,12 +147,16 @@ The encoder's memory doesn't grow with the readings, and it takes about 6 second
 
 ## What's proved
 
-The proofs start from what the parsers return, and stop where a message or a row is turned into text. They hold for all readings and settings. src/promise.stet states the main ones.
+These hold for all readings and settings, and src/promise.stet states the main ones. They have three limits:
+
+- **Reading and writing text is only tested.** The proofs start once a line has been read, and stop where a message or a row is turned into text.
+- **"Sent" and "printed" don't mean that the output was written.** On a full disk it can be lost without a warning, as REVIEWS.md shows.
+- **What's said about the real readings doesn't cover an older encoder's messages** (`line:2`). If a restart repeats a second and a message for it is lost, those can show a wrong level, or an event that didn't happen.
 
 **Encoding**
 - Every reading that's later than the last one taken is taken, waits or is skipped, just as "A misdated reading" says.
-- A stray reading between two that are in order, dated more than a minute ahead of both, changes no message. That's only tested if a control comes between it and the next reading, and NOTES.md has one such case where it doesn't hold.
-- A reading gets the tolerance then in force. That's the tolerance of the control that began last, among those that had come by the time it was taken, or else `--tolerance`. It's never looser than `--tolerance`.
+- A stray reading between two that are in order, dated more than a minute ahead of both, changes no message. If a control comes between the stray and the next reading, that's only tested, and it fails in one case that NOTES.md gives.
+- A reading gets the tolerance of the control that began last, or `--tolerance` if none has begun. A control only counts if it came before the reading was taken, and is no looser than `--tolerance`.
 - A reading gets its heartbeat in the same way, from the heartbeat controls or else `--heartbeat`, and each message gives its own reading's. Neither kind of control changes what the other sets.
 - A heartbeat control sends no message, and doesn't end a line.
 - A reading above the threshold is sent as soon as it's taken.
@@ -165,19 +169,20 @@ The proofs start from what the parsers return, and stop where a message or a row
 - Each level is within the tolerance in force of a reading that was taken at that second. Its bounds hold that reading, and are at most twice the tolerance apart.
 - A loud reading that's shown is exact, and no other level is shown above the threshold.
 - If none of a run's messages is lost, every second of the period that it measured has a level, unless it's disputed. If the run was cut off, that holds as far as its last message.
-- Each unobserved period has the cause that the table above gives it. Once a sign of life is overdue, all the time since the latest message is `silent`. Nothing is `lost` if every message arrived, and a log of one run has no `restart`.
+- Each unobserved period has the cause that the table above gives it. Nothing is `lost` if every message arrived, and a log of one run has no `restart`.
+- If a sign of life is overdue at `--until`, all the time since the latest message is `silent`. The latest goes by date, so **one message that's misdated into the future hides a silence.**
 - Each second of the period is printed just once: with a level in the series, or in an unobserved period. No other second is printed. The series is in order, and has an empty row where each unobserved period begins.
 - By default, the period is from the first second that a message mentions to the latest message. That takes in every reading of a finished run whose first and last messages arrived.
 - `noise decode` uses every message that it could read, and prints just the tables that were asked for, unless the input is unreadable or the period is empty.
 
-**If no restart repeats a second or turns the clock back,** then also:
+**If each run's readings are dated after those of the run before,** the rules below hold too. A restart that repeats a second or turns the clock back breaks that, and so can a misdated reading that's taken.
 - No second is `conflict`.
 - No line is drawn across a missing message of any run.
 - Steady noise isn't taken for silence. A monitor that has taken readings up to the end of the report, and whose latest message arrived, is never `silent`.
 - The encoder took no reading in a period that's `unmeasured`. It may have reported and skipped some.
 
-**Assessing** any log, given the offsets that the zone has:
-- Each second of the report period is in just one row. The rows are in order, and each is a whole stretch that meets the period.
+**Assessing,** given the offsets that the zone has:
+- Each second of the report period is in just one row. The rows are in order, and each meets the period. That a row is just one whole day, night or local hour is only tested.
 - A row's `observed` counts just its seconds that `decode` gives a level. Its figures are made from their levels and bounds, each taken once, and are empty just when there are none. The arithmetic of Leq is only tested.
 - Each verdict follows from the row's figures, its coverage and its period's limit, as "Levels" says.
 - The events are just the runs that "Events" describes, in order, with the right `peak` and `cut`. A row counts those that begin in it.
@@ -193,6 +198,6 @@ No index, sum or range check in this program's own code can fail, apart from the
 - Looking up a zone's offsets, and writing local times.
 - That input with no heartbeat control gives the same messages as it did before there were such controls.
 - That every line of input is passed on, and that `noise encode` treats them all as one run.
-- Error messages and exit codes, including those for a misdated reading and for conflicts.
+- Error messages and exit codes, including those for a misdated reading and for conflicts. The exit code for output that can't be written isn't tested.
 - That the built program prints each message just once, and without waiting for more input.
-- That an older encoder's messages are read and joined. The promises about readings don't cover them, and their lines can start from the wrong level if a restart repeats a second and a message for it is lost.
+- That an older encoder's messages are read and joined.
