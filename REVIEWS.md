@@ -48,3 +48,34 @@ README.md or NOTES.md names each of these. I tried each, and the worst come firs
 - About 100 odd times, levels and durations, each as input and as an option. The years 0 and 9999, and a skipped day.
 - Pipes that pause in mid-line, links, CRLF, a log that's cut short or given twice, a closed standard error, a line of 200 MB, and the program's output as its input.
 - 3 million readings take a second or less in each command. Two mixed logs of them take 2 s, as do 100,000 controls in reverse order. Rows for 10,000 years take 29 s.
+
+## 2027-01-08, at b27f7ca
+
+**No new bug.** I looked where the review above didn't. The code hasn't changed since, so its two bugs are still open.
+
+### More known gaps, for the owner to decide
+
+README.md or NOTES.md names or implies each of these, and the list above leaves them out. I tried each, and the worst come first. Times are on 2027-01-07.
+
+1. **A monitor with a raised threshold loses events under the default `--above`, without a warning.** With `encode --threshold 90`, 90 seconds at 85.8 dB between readings of 84.9 give no event. An hour at 85.8 gives 13 events of one second each, 12 of them with `cut` as `no`. Both exit with 0. Messages don't give the threshold, so nothing in the log shows it. Should they?
+2. **A loud reading that's waiting is lost if the encoder is stopped.** After readings up to 22:01:39, one of 110.0 dB at 22:03:20 and then SIGTERM, only the run's first message was sent. So gap 6 above isn't only about quiet readings. The 99 quiet ones weren't sent either, though the later reading showed that their line had ended.
+3. **A slip in a control isn't noticed.** With `heartbeat,30d` for `30m`, two hours of steady readings and then SIGTERM sent one message, and the dead monitor was still `pending` on 1 February. A tolerance control dated 2072 was accepted with exit code 0, and did nothing.
+4. **Two monitors' logs that don't overlap pass for one.** Half an hour at 50.0 dB from one, and the next half hour at 80.0 from another, make one fully observed hour that's `over` a limit of 65, with exit code 0.
+5. **A log that's cut in mid-line also costs the next run's first message.** Appending with `>>` joins the two in one line, which is reported as damaged. That message was whole, and was a reading of 120.0 dB, but no event was listed. SIGTERM left such a cut in 1 of 40 tries, while the encoder was busy with a large file.
+6. **Encoding the same readings again, with more after them, makes a conflict.** With `--heartbeat 30m`, the messages for 1,700 steady readings and those for the same ones and 1,900 more gave 1,699 seconds of `conflict`, though the runs agree on every level.
+
+### Worth knowing, but not bugs
+
+- Readings that end in a bare CR, as some serial meters write them, are one endless line. Nothing is sent or reported until the input ends, and memory grows meanwhile: 383 MB for 200 MB without a line feed.
+- Controls in reverse order take quadratic time: about 45 s for 400,000. A million in order take a second. I can't see a real source for that many.
+
+### Also tried, with nothing found
+
+- Non-blocking pipes in both directions, a FIFO or a terminal as FILE, a hang-up or a socket reset in mid-stream, stopping and continuing, and `nohup`. A standard error that's full, broken or joined to the output. A closed or read-only output gives 101.
+- A file that's read while it's written a byte at a time, two encoders appending to one log, and an encoder appending to its own input.
+- About 45 command lines, with repeated, empty and misspelled options, times with no offset, and file names that aren't UTF-8. Leap seconds in six spellings, and fields of 10 MB.
+- 3,000 random runs with no heartbeat control, on the build from before that ticket (b258bc5), today's build and the release. All three gave the same messages and tables.
+- The same logs with bytes flipped, cut, inserted and copied. Every bound held its reading, no damage passed with exit code 0, and `--from` with `--until` gave just that part of the whole series. Forged messages with good checksums and extreme values caused no panic.
+- Leq that falls exactly on a tenth, for an hour or a tenth of an hour at each level from 0.0 to 140.0 dB.
+- A million messages reversed, shuffled, halved or all the same. Each took under a second, and about 200 MB at most.
+- Day and night rows in 598 zones against IANA 2025b, for 1970 to 2023, 2026 to 2028, and samples up to 9998. Beyond the thirteen names above, Chisinau differs from 2022 on, when it changes its clocks with Bucharest, and so do Bogota, Tehran and Tijuana before 1993. Havana skips just the winter of 2026–27. These look like changes to the rules and not slips, but I had no copy of 2026f either.
