@@ -1,8 +1,7 @@
 # Notes
 
 ## Open questions about the spec
-- **May a longer heartbeat put off a sign of life that the last message has already promised?** The ticket goes by the heartbeat in force at a reading. But `decode` only knows the one in the last message, and would call a working monitor `silent` once that ran out, against rule 5. Taken as no: a reading is also sent as a sign of life when the last message is as old as the heartbeat that it gave. That one early message gives the longer heartbeat, and the wait is longer from then on.
-- **Should rule 7 hold when a stray reading makes a control late?** If a reading waits, a stray one confirms it, and a control for the waiting second comes only after that, the control is reported as late. Without the stray, it would have counted for that reading. Left so for both kinds, since the reading's message has been sent by then.
+None.
 
 ## What must always hold
 1. With no losses, every second that was measured, and that messages don't dispute, is reconstructed within the tolerance then in force, in whole tenths of a decibel. If a run is cut off, that holds as far as its last message.
@@ -11,7 +10,7 @@
 4. Every second of a report is either in the series or in an unobserved period, and never in both.
 5. A monitor that's measuring never stays quiet for longer than the heartbeat in force, or than the one that its last message gave, so steady noise never looks like silence. A reading that waits only counts once it's taken.
 6. No message is wasted: each one is needed by the line, a loud reading, a sign of life, a change of tolerance, or the start or end of a run of readings.
-7. Readings in order are all taken. One stray reading among them, dated more than a minute ahead of both its neighbors, changes no message.
+7. Readings in order are all taken. One stray reading among them, dated more than a minute ahead of both its neighbors, changes no message. That has one limit. A stray confirms a reading that's waiting, so a control of either kind for the waiting second is late if it only comes after the stray. Without the stray, it would have counted for that reading.
 8. No log is refused for what its messages say. A second is `conflict` just when messages dispute it, so never if no restart repeats a second or turns the clock back.
 9. The Leq of the readings really taken at a row's observed seconds is from `low` to `high`, to a millionth of a decibel.
 10. Whatever is lost, a stretch that kept its limit is never `over`, and no event is listed that didn't happen.
@@ -19,6 +18,7 @@
 12. Each message gives the heartbeat in force at its reading.
 13. A heartbeat control never changes the tolerance that a reading gets, nor a tolerance control its heartbeat.
 14. Input with no heartbeat control gives the same messages as it did before there were such controls.
+15. A longer heartbeat never puts off a sign of life that the last message has promised, since `decode` would call the monitor `silent`. That one early message gives the longer heartbeat, and the wait is longer from then on.
 
 ## Other rules
 - Times are whole seconds. Only the tables of `assess` give them in local time, and all else is in UTC, including its complaints. A reading in a leap second is reported and skipped, even if it's loud, since the series has no row for it. In a control or an option, a leap second means the second after it.

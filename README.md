@@ -155,7 +155,7 @@ These hold for all readings and settings, and src/promise.stet states the main o
 
 **Encoding**
 - Every reading that's later than the last one taken is taken, waits or is skipped, just as "A misdated reading" says.
-- A stray reading between two that are in order, dated more than a minute ahead of both, changes no message. If a control comes between the stray and the next reading, that's only tested, and it fails in one case that NOTES.md gives.
+- A stray reading between two that are in order, dated more than a minute ahead of both, changes no message. If a control comes between the stray and the next reading, that's only tested, and has the limit that rule 7 in NOTES.md gives.
 - A reading gets the tolerance of the control that began last, or `--tolerance` if none has begun. A control only counts if it came before the reading was taken.
 - A reading gets its heartbeat in the same way, from the heartbeat controls or else `--heartbeat`, and each message gives its own reading's. Neither kind of control changes what the other sets.
 - A tolerance control that's looser than `--tolerance` is refused, so no reading gets a looser one.

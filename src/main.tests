@@ -607,6 +607,21 @@ test "a reading after an outage is taken, under a control that came as it waited
   })
 }
 
+test "a stray reading confirms a waiting one, so a control for that one is then late"
+    with scenarios {
+  input = rows(["00:00Z,60.0", "01:40Z,60.0", "16:40Z,60.0", "01:40Z,heartbeat,2s", "01:41Z,60.0"])
+  stdout = rows([
+    "00:00Z,60.0,start,first,1.0,300,e04994f7",
+    "01:40Z,60.0,start,gap:100,1.0,300,28f1e154",
+    "01:41Z,60.0,end,line:1:60.0,1.0,2,d47e9820",
+  ])
+  stderr = "noise: line 4: the control came too late for readings up to 2027-01-07T22:01:40Z\n"
+    + misdated(5, "2027-01-07T22:16:40Z")
+  with_tool(() => {
+    expect run_command("encode", input: input) == CommandResult { exit_code: 1, stdout, stderr }
+  })
+}
+
 // Seconds from one reading to another. Most are a few, or close to a minute.
 type Jump = short(streets.Seconds) | about_a_minute(AboutAMinute) | long(UpToYears)
 type AboutAMinute = Int where 59 <= it <= 62
