@@ -1,0 +1,33 @@
+#!/usr/bin/env python3
+"""Output that can't be written is never lost unnoticed. A size limit stands in for a full disk."""
+import os
+import resource
+import subprocess
+
+PROGRAM = os.environ["PROGRAM"]
+LOST = b"noise: the output couldn't be written: "
+LOUD = b"".join(b"2027-01-07T22:00:0%dZ,99.0\n" % second for second in range(4))
+
+
+def run(command, text, room, is_input_closed):
+    """Returns the exit code, the output and the complaints, with room for so many bytes."""
+    with open("output", "wb") as output, subprocess.Popen(
+        [PROGRAM, *command.split()],
+        stdin=subprocess.PIPE,
+        stdout=output,
+        stderr=subprocess.PIPE,
+        bufsize=0,
+        preexec_fn=lambda: resource.setrlimit(resource.RLIMIT_FSIZE, (room, room)),
+    ) as process:
+        process.stdin.write(text)
+        if is_input_closed:
+            process.stdin.close()
+        process.wait(30)
+        with open("output", "rb") as written:
+            return process.returncode, written.read(), process.stderr.read().splitlines()
+
+
+# A monitor's input never ends, so the encoder can't wait for that.
+exit_code, output, complaints = run("encode", LOUD, 120, is_input_closed=False)
+assert exit_code == 101 and len(output) == 120, (exit_code, output)
+assert len(complaints) == 1 and complaints[0].startswith(LOST), complaints
