@@ -134,6 +134,11 @@ fn encode(file: cli.File?, options: Encode) -> u8 {
 
   claim never uses Console except [transmit]
 
+  // It only asks for more input once all that it has transmitted is known to be written.
+  claim before io.Reader.read_until(input, _, _) {
+    input.buffered().has('\n') or after transmit(_) returned _ { Stdout.flush returned :done }
+  }
+
   // It finishes even if the input breaks off. Doing so any sooner would waste a message.
   claim Monitor.finish called
   claim before Monitor.read_line(_, _, _) { not Monitor.finish called }

@@ -31,3 +31,10 @@ def run(command, text, room, is_input_closed):
 exit_code, output, complaints = run("encode", LOUD, 120, is_input_closed=False)
 assert exit_code == 101 and len(output) == 120, (exit_code, output)
 assert len(complaints) == 1 and complaints[0].startswith(LOST), complaints
+
+# Wherever the room runs out, what was written is the start of the right output.
+_, whole, _ = run("encode", LOUD, 1000, is_input_closed=True)
+for room in range(len(whole)):
+    exit_code, output, complaints = run("encode", LOUD, room, is_input_closed=False)
+    assert (exit_code, output) == (101, whole[:room]), (room, exit_code, output)
+    assert len(complaints) == 1 and complaints[0].startswith(LOST), complaints
