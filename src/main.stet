@@ -5,6 +5,7 @@ import cli
 import io
 import system
 import tzdata
+import unix
 import ./assessment { Rules }
 import ./calendar { Calendar, Division }
 import ./decoder
@@ -79,17 +80,25 @@ type HeartbeatOption = Duration
 
 const exit_bad_input = 1
 const exit_cannot_run = 2
+const exit_lost_output = 101
 
 const byte_order_mark = "\u{feff}"
 
 // Passes on each line that isn't blank, and whether it has a line ending. `handle` returns what's
 // wrong with it, if anything. That's reported and the rest are still read, since one bad line
 // mustn't take a monitor off the air. Returns the exit code.
-fn read_lines(file: cli.File?, handle: fn([u8], Bool) -> Text?) -> u8 {
+//
+// `before_waiting` is called whenever the next line has yet to be read from the input.
+fn read_lines<E>(
+  file: cli.File?,
+  before_waiting: fn() fails E,
+  handle: fn([u8], Bool) -> Text?,
+) -> u8 {
   var line_number = 0, exit_code: u8 = 0
   {
     var input = io.reader_or_stdin(file?.path())
     loop {
+      if not input.buffered().has('\n') { before_waiting() }
       start = input.position()
       bytes = input.read_until('\n') else break
       has_ending = input.position() - start > bytes.size
@@ -99,7 +108,7 @@ fn read_lines(file: cli.File?, handle: fn([u8], Bool) -> Text?) -> u8 {
         exit_code = complain(exit_bad_input, "line {line_number}: {problem}")
       }
     }
-  } catch e {
+  } catch io.Error(e) {
     return complain(exit_cannot_run, "{e}")
   }
 
@@ -108,6 +117,19 @@ fn read_lines(file: cli.File?, handle: fn([u8], Bool) -> Text?) -> u8 {
 
 fn complain(exit_code: u8, problem: Str) -> u8 {
   io.report(exit_code, "noise: {system.unquoted_line(problem)}")
+}
+
+type LostOutput { reason: system.FsError }
+
+// Printing is buffered and never fails, so this is the only way to learn of a write that failed.
+fn flush() {
+  if Stdout.flush() is :failed(reason) { fail LostOutput { reason } }
+}
+
+// Returns the exit code. A reader that has closed its pipe wanted no more, so that's no complaint.
+fn LostOutput.report(self) -> u8 {
+  if @reason is :closed { return unix.SignalKind.pipe.exit_code() }
+  complain(exit_lost_output, "the output couldn't be written: {@reason}")
 }
 
 spec fn lines_of(messages: [Message]) -> [u8] {
@@ -140,7 +162,7 @@ fn encode(file: cli.File?, options: Encode) -> u8 {
   }
 
   // It finishes even if the input breaks off. Doing so any sooner would waste a message.
-  claim Monitor.finish called
+  claim if succeeds { Monitor.finish called } else { Stdout.flush returned :failed(_) }
   claim before Monitor.read_line(_, _, _) { not Monitor.finish called }
 
   settings = Settings {
@@ -150,7 +172,7 @@ fn encode(file: cli.File?, options: Encode) -> u8 {
   }
 
   var station = Monitor(settings)
-  exit_code = read_lines(file, (line, has_ending) => {
+  exit_code = read_lines(file, flush, (line, has_ending) => {
     outcome = station.read_line(line, has_ending) catch problem { return problem.explain() }
     transmit(outcome.messages)
     outcome.misdated.map(time => monitor.Problem.misdated(time).explain())
@@ -281,10 +303,14 @@ data DecodedLog { whole: decoder.Period, spans: List<decoder.Span>, exit_code: u
 fn decode_log(file: cli.File?, from: TimeOption?, until: TimeOption?) -> DecodedLog? {
   // A message needs no line ending, since its checksum shows whether it's whole.
   var messages = List<Message>()
-  exit_code = read_lines(file, (line, _) => {
-    messages.push(message.parse(line) else return "the message is damaged, and counts as lost")
-    none
-  })
+  exit_code = read_lines(
+    file,
+    () => {},
+    (line, _) => {
+      messages.push(message.parse(line) else return "the message is damaged, and counts as lost")
+      none
+    },
+  )
 
   if exit_code == exit_cannot_run { return none }
 
@@ -327,7 +353,7 @@ spec fn are_all_parsed(messages: [Message]) -> Bool {
 fn main() -> u8 {
   command = cli.read<Command>("noise") catch e { return cli.report(e) }
   match command {
-    :encode(file, options) => encode(file, options)
+    :encode(file, options) => encode(file, options) catch lost { lost.report() }
     :decode(file, options) => decode(file, options)
     :assess(file, options) => assess(file, options)
   }
