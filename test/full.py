@@ -2,6 +2,7 @@
 """Output that can't be written is never lost unnoticed. A size limit stands in for a full disk."""
 import os
 import resource
+import signal
 import subprocess
 
 PROGRAM = os.environ["PROGRAM"]
@@ -38,3 +39,29 @@ for room in range(len(whole)):
     exit_code, output, complaints = run("encode", LOUD, room, is_input_closed=False)
     assert (exit_code, output) == (101, whole[:room]), (room, exit_code, output)
     assert len(complaints) == 1 and complaints[0].startswith(LOST), complaints
+
+# A bad line or a conflict doesn't hide lost output, wherever that's lost.
+QUIET = b"2027-01-07T22:00:00Z,60.0\n2027-01-07T22:00:01Z,60.0\n"
+CONFLICT = b"2027-01-07T22:00:01Z,60.0,start,first,1.0,300,8ec58fb6\n"
+for command, text in [
+    ("encode", b"junk\n2027-01-07T22:00:00Z,99.0\n"),
+    ("encode", b"junk\n" + QUIET),
+    ("decode", b"junk\n" + whole),
+    ("decode", CONFLICT + whole),
+    ("assess", b"junk\n" + whole),
+    ("assess", CONFLICT + whole),
+]:
+    exit_code, right, usual = run(command, text, 1000, is_input_closed=True)
+    assert exit_code == 1 and len(usual) == 1, (command, exit_code, usual)
+    for room in [0, len(right) - 1]:
+        exit_code, output, complaints = run(command, text, room, is_input_closed=True)
+        assert (exit_code, output) == (101, right[:room]), (command, room, exit_code, output)
+        assert complaints[:-1] == usual and complaints[-1].startswith(LOST), complaints
+
+# A closed pipe ends each command quietly.
+for command, text in [("encode", LOUD), ("decode", whole), ("assess", whole)]:
+    reader, writer = os.pipe()
+    os.close(reader)
+    done = subprocess.run([PROGRAM, command], input=text, stdout=writer, stderr=subprocess.PIPE)
+    os.close(writer)
+    assert (done.returncode, done.stderr) == (-signal.SIGPIPE, b""), (command, done)
