@@ -351,6 +351,12 @@ spec fn are_all_parsed(messages: [Message]) -> Bool {
 }
 
 fn main() -> u8 {
+  // A command finds out whether all that it printed was written. If it wasn't, and the reader
+  // hadn't closed its pipe, it complains and exits with 101, whatever else it reported.
+  claim cli.report called or after Console.print(_) returned _ { Stdout.flush called }
+  claim (result == 101 and io.report(101, _) called)
+    or every Stdout.flush returned outcome { outcome is :done | :failed(:closed) }
+
   command = cli.read<Command>("noise") catch e { return cli.report(e) }
   match command {
     :encode(file, options) => encode(file, options) catch lost { lost.report() }
