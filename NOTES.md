@@ -20,6 +20,7 @@ None.
 14. Input with no heartbeat control gives the same messages as it did before there were such controls.
 15. A longer heartbeat never puts off a sign of life that the last message has promised, since `decode` would call the monitor `silent`. That one early message gives the longer heartbeat, and the wait is longer from then on.
 16. `encode` never runs on without sending. Once a write has failed, it asks for no more input.
+17. If a write fails, the command says so and exits with 101, whatever else it reported. A closed pipe ends it quietly instead.
 
 ## Other rules
 - Times are whole seconds. Only the tables of `assess` give them in local time, and all else is in UTC, including its complaints. A reading in a leap second is reported and skipped, even if it's loud, since the series has no row for it. In a control or an option, a leap second means the second after it.

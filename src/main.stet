@@ -350,6 +350,21 @@ spec fn are_all_parsed(messages: [Message]) -> Bool {
     }
 }
 
+fn run(command: Command) -> u8 {
+  {
+    exit_code = match command {
+      :encode(file, options) => encode(file, options)
+      :decode(file, options) => decode(file, options)
+      :assess(file, options) => assess(file, options)
+    }
+
+    flush()
+    exit_code
+  } catch lost {
+    lost.report()
+  }
+}
+
 fn main() -> u8 {
   // A command finds out whether all that it printed was written. If it wasn't, and the reader
   // hadn't closed its pipe, it complains and exits with 101, whatever else it reported.
@@ -358,9 +373,5 @@ fn main() -> u8 {
     or every Stdout.flush returned outcome { outcome is :done | :failed(:closed) }
 
   command = cli.read<Command>("noise") catch e { return cli.report(e) }
-  match command {
-    :encode(file, options) => encode(file, options) catch lost { lost.report() }
-    :decode(file, options) => decode(file, options)
-    :assess(file, options) => assess(file, options)
-  }
+  run(command)
 }
