@@ -1,5 +1,7 @@
 // These tests run the real main on a simulated machine.
-import server/scenarios { CommandResult, run_command, write_file }
+import sim
+import tasks
+import server/scenarios { CommandResult, run_command, start_command, write_file }
 import ./line { Point }
 import ./schedule { Control }
 import ./streets
@@ -693,6 +695,54 @@ test "readings in order are all encoded, and a stray one among them changes no m
       expect encoded.stdout == clean.stdout and encoded.exit_code == 1
       expect encoded.stderr.lines().size == 1 and encoded.stderr.contains(units.time_text(time))
     }
+  })
+}
+
+// Any line that a monitor may be given, dated from the one before it.
+type AnyLine = good(GoodLine) | earlier(Jump, streets.SmallLevel) | junk
+
+fn input_of(lines: [AnyLine]) -> Text {
+  var text = "", now = 0
+  for line in lines {
+    match line {
+      :good(:next(_)) => now += 1
+      :good(:after(jump, _)) => now += jump.seconds()
+      :earlier(jump, _) => now -= jump.seconds()
+      else => {}
+    }
+
+    text += match line {
+      :good(:next(level) | :after(_, level)) | :earlier(_, level) => reading_line(now, level)
+      :good(:tolerance(jump, tolerance)) =>
+        "{units.time_text(now + jump.seconds())},tolerance,{units.decibels_text(tolerance)}\n"
+      :good(:heartbeat(jump, heartbeat)) =>
+        "{units.time_text(now + jump.seconds())},heartbeat,{heartbeat}s\n"
+      :junk => "junk\n"
+    }
+  }
+
+  text
+}
+
+test "wherever it's stopped, encode sends what it would if its input had ended at a whole line" (
+  lines: List<AnyLine>,
+  is_ctrl_c: Bool,
+  is_meter_stopped_too: Bool,
+) with scenarios {
+  whole = input_of(lines)
+  next = "2027-01-07T22:00:00Z,110.0"
+  partial = next[..Sim.below(next.size + 1)]
+  signal: unix.SignalKind = if is_ctrl_c { :int } else { :term }
+  command = "encode --threshold {units.decibels_text(streets.threshold)}"
+  with_tool(() => {
+    ended = run_command(command, input: whole)
+    stopped = start_command(command)
+    stopped.type_text(whole + partial)
+    _ = tasks.sleep(1s)
+    stopped.signal(signal)
+    if is_meter_stopped_too { stopped.close_input() }
+    expect stopped.wait_for_exit(1s) == Int(signal.exit_code())
+    expect stopped.stdout() == ended.stdout and stopped.stderr() == ended.stderr
   })
 }
 
