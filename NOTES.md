@@ -21,6 +21,7 @@ None.
 15. A longer heartbeat never puts off a sign of life that the last message has promised, since `decode` would call the monitor `silent`. That one early message gives the longer heartbeat, and the wait is longer from then on.
 16. `encode` never runs on without sending. Once a write has failed, it asks for no more input.
 17. If a write fails, the command says so and exits with 101, whatever else it reported. A closed pipe ends it quietly instead.
+18. While its output can be written, an encoder that's stopped by SIGTERM or Ctrl-C sends the same messages as one whose input ended after the last whole line that it handled.
 
 ## Other rules
 - Times are whole seconds. Only the tables of `assess` give them in local time, and all else is in UTC, including its complaints. A reading in a leap second is reported and skipped, even if it's loud, since the series has no row for it. In a control or an option, a leap second means the second after it.
@@ -39,7 +40,10 @@ None.
 - A change of tolerance ends the current line, so that each line has one tolerance.
 - Of two controls of one kind for the same second, the one that comes later wins. A control that's dated no later than the last reading taken is reported as late, and counts from the next reading, unless one of its kind with a later time has begun.
 - A restart forgets the controls. `--tolerance` and `--heartbeat` are then in force until the controls are sent again.
-- Only the end of its input makes the encoder send its last reading. A signal such as Ctrl-C or SIGTERM ends it as a power cut would.
+- A stopped encoder leaves out a partial line without a complaint. If it has a backlog, it leaves out whole lines too, from the first that it didn't handle.
+- A second Ctrl-C ends an encoder that's still waiting for its output at once. If Ctrl-C was ignored when it started, as after a script's `&`, it's still ignored.
+- A socket that its reader has closed or reset counts as a closed pipe.
+- SIGQUIT makes Stet's runtime print what the command was waiting for, before it ends by that signal.
 - A report ends at the latest message, unless `--until` says otherwise. The decoder doesn't read the clock.
 - Signs of life are driven by the readings. A monitor whose meter has stopped looks `silent` until it measures again, and that period then shows as `unmeasured`.
 - If a new run's first message is lost, the whole period since the old run's last message is `lost`, and not `restart`. So is the period before a line that names a level that no message at its start has.

@@ -3,7 +3,9 @@ must only panic explicitly
 
 import cli
 import io
+import sockets
 import system
+import tasks
 import tzdata
 import unix
 import ./assessment { Rules }
@@ -82,6 +84,10 @@ const exit_bad_input = 1
 const exit_cannot_run = 2
 const exit_lost_output = 101
 
+// How long a stopped encoder may wait for its output. The runtime waits up to 5 s for a standard
+// error that's blocked, so any less could let a complaint cost the last messages.
+const stop_grace = 5.2s
+
 const byte_order_mark = "\u{feff}"
 
 // Passes on each line that isn't blank, and whether it has a line ending. `handle` returns what's
@@ -102,17 +108,29 @@ fn read_lines<E>(
       start = input.position()
       bytes = input.read_until('\n') else break
       has_ending = input.position() - start > bytes.size
-      line = (bytes.strip_prefix(byte_order_mark) else bytes[..]).trim()
       line_number += 1
+      if is_stopped(line_number, has_ending) { break }
+      line = (bytes.strip_prefix(byte_order_mark) else bytes[..]).trim()
       if not line.is_empty() and handle(line, has_ending) is some(problem) {
         exit_code = complain(exit_bad_input, "line {line_number}: {problem}")
       }
     }
   } catch io.Error(e) {
-    return complain(exit_cannot_run, "{e}")
+    // A stop signal cancels the read, which leaves out any line that has only partly arrived.
+    if e.reason is not :canceled { return complain(exit_cannot_run, "{e}") }
   }
 
   exit_code
+}
+
+// Whether a stop signal has come before this line. A signal is only noticed at a wait.
+fn is_stopped(line_number: Int, has_ending: Bool) -> Bool {
+  // The same signal may have ended the input, by stopping the meter in mid-line.
+  if not has_ending { return tasks.sleep(0s) is not :woke }
+
+  // With a backlog, reads hardly wait, and a slow output couldn't take all of it in time. Looking
+  // at every line would slow the commands down.
+  line_number % 128 == 0 and not tasks.yield_now()
 }
 
 fn complain(exit_code: u8, problem: Str) -> u8 {
@@ -373,5 +391,10 @@ fn main() -> u8 {
     or every Stdout.flush returned outcome { outcome is :done | :failed(:closed) }
 
   command = cli.read<Command>("noise") catch e { return cli.report(e) }
-  run(command)
+  if command is not :encode(_, _) { return run(command) }
+
+  // A signal only ends the encoder's input, so that it still sends what it was holding back.
+  (exit_code, received) = sockets.until_signal([:term, :int], stop_grace, () => run(command))
+  if received is some(signal) and exit_code != exit_lost_output { Signals.exit_with_signal(signal) }
+  exit_code
 }

@@ -724,6 +724,28 @@ fn input_of(lines: [AnyLine]) -> Text {
   text
 }
 
+test "a loud reading that's waiting is sent when the input ends" with scenarios {
+  stdout = rows([
+    "00:00Z,60.0,start,first,1.0,300,e04994f7",
+    "00:02Z,60.0,end,line:2:60.0,1.0,300,e895c289",
+    "03:20Z,110.0,start,gap:198,1.0,300,9da9d382",
+  ])
+  with_tool(() => {
+    expect run_command("encode", input: hum(0, 2) + rows(["03:20Z,110.0"]))
+      == CommandResult { stdout }
+  })
+}
+
+test "the other commands end at once when they're stopped" with scenarios {
+  with_tool(() => {
+    stopped = start_command(each("decode", "assess"))
+    stopped.type_text(truck_messages())
+    _ = tasks.sleep(1s)
+    stopped.signal(:term)
+    expect stopped.wait_for_exit(1s) == 143 and stopped.stdout() == ""
+  })
+}
+
 test "wherever it's stopped, encode sends what it would if its input had ended at a whole line" (
   lines: List<AnyLine>,
   is_ctrl_c: Bool,
