@@ -356,6 +356,76 @@ test "a damaged message is reported, and counts as lost" with scenarios {
   })
 }
 
+// The log of a run of four seconds, from 22:00:10.
+const loud_restart = rows([
+  "00:10Z,120.0,start,first,1.0,300,eddd7628",
+  "00:11Z,60.0,turn,line:1:120.0,1.0,300,0a06e1d3",
+  "00:13Z,60.0,end,line:2:60.0,1.0,300,17a82ff2",
+])
+
+const after_the_loud_second =
+  rows(["00:11Z,60.0,60.0,60.0", "00:12Z,60.0,59.0,61.0", "00:13Z,60.0,60.0,60.0"])
+
+const quiet_run =
+  rows(["00:00Z,60.0,start,first,1.0,300,e04994f7", "00:01Z,60.0,end,line:1:60.0,1.0,300,87dcde21"])
+
+const cut_run = quiet_run.trim_suffix(".0,1.0,300,87dcde21\n")
+
+fn joined(line_number: Int, used: Str) -> Text {
+  "noise: line {line_number}: the line isn't just one message, and only {used} could be used\n"
+}
+
+test "a log that's cut in mid-line doesn't cost the next run's first message" with scenarios {
+  series =
+    rows(["00:00Z,60.0,60.0,60.0", "00:01Z,,,", "00:10Z,120.0,120.0,120.0"]) + after_the_loud_second
+  unobserved = rows(["00:01Z,2027-01-07T22:00:09Z,9,restart"])
+  decoded = "{series_heading}{series}\n{unobserved_heading}{unobserved}"
+  assessed = """
+    first,last,period,seconds,observed,leq,low,high,least,events,verdict
+    2027-01-07T22:00:00+00:00,2027-01-07T22:59:59+00:00,day,3600,5,113.0,113.0,113.1,84.4,1,over
+
+    first,last,seconds,peak,cut
+    2027-01-07T22:00:10+00:00,2027-01-07T22:00:10+00:00,1,120.0,yes
+
+    """
+  (command, stdout) = each(("decode", decoded), ("assess --by hour --day-limit 65.0", assessed))
+  with_tool(() => {
+    expect run_command(command, input: cut_run + loud_restart)
+      == CommandResult { exit_code: 1, stdout, stderr: joined(2, "1 whole message") }
+  })
+}
+
+test "each whole message in a line is used, whatever is before or after it" with scenarios {
+  (input, stderr) = each(
+    (quiet_run.trim_end() + loud_restart, joined(2, "2 whole messages")),
+    (
+      "{quiet_run.trim_end()}2027-01-07T22:00:0202{loud_restart.trim_end()}2027-01-07T22:00:20Z,70.0,star",
+      joined(2, "2 whole messages") + joined(4, "1 whole message"),
+    ),
+  )
+  series = rows([
+    "00:00Z,60.0,60.0,60.0", "00:01Z,60.0,60.0,60.0", "00:02Z,,,", "00:10Z,120.0,120.0,120.0",
+  ]) + after_the_loud_second
+  unobserved = rows(["00:02Z,2027-01-07T22:00:09Z,8,restart"])
+  stdout = "{series_heading}{series}\n{unobserved_heading}{unobserved}"
+  with_tool(() => {
+    expect run_command("decode", input: input) == CommandResult { exit_code: 1, stdout, stderr }
+  })
+}
+
+test "a damaged message after a cut isn't used" with scenarios {
+  series = rows(["00:00Z,60.0,60.0,60.0", "00:01Z,,,"]) + after_the_loud_second
+  unobserved = rows(["00:01Z,2027-01-07T22:00:10Z,10,lost"])
+  with_tool(() => {
+    expect run_command("decode", input: cut_run + loud_restart.replace("Z,120.0", "Z,129.0"))
+      == CommandResult {
+        exit_code: 1,
+        stdout: "{series_heading}{series}\n{unobserved_heading}{unobserved}",
+        stderr: "noise: line 2: the message is damaged, and counts as lost\n",
+      }
+  })
+}
+
 fn unobserved_rows(messages: Str, options: Str) -> Text {
   decoded = run_command("decode --only unobserved {options}", input: messages)
   expect decoded.exit_code == 0 and decoded.stderr == ""
