@@ -838,6 +838,56 @@ test "wherever it's stopped, encode sends what it would if its input had ended a
   })
 }
 
+// What may become of a message and its line ending in a log.
+type Mishap = unharmed | unended | cut(u8) | changed(u8, u8) | after_junk(List<u8>)
+
+fn Mishap.of(self, sent: Str) -> List<u8> {
+  match self {
+    :unharmed => concat([sent, "\n"])
+    :unended => concat([sent])
+    :cut(size) => copy sent.bytes[..Int(size) % sent.size]
+    :changed(at, byte) => {
+      var damaged = concat([sent])
+      damaged[Int(at) % sent.size] = byte
+      damaged
+    }
+    :after_junk(junk) => concat([junk, sent])
+  }
+}
+
+test "a mangled log is read as just the messages that are whole in it" (
+  steps: List<(GoodLine, Mishap)>,
+) with scenarios {
+  command = each("decode", "assess --above 0")
+  with_tool(() => {
+    input = input_of(steps.map(((line, _)) => AnyLine.good(line)))
+    encoded = run_command("encode --tolerance 0.3", input: input).stdout
+    sent = encoded.lines()
+    var log = List<u8>()
+    for at, text in sent { log.append(steps[at].1.of(text)) }
+
+    whole = sent.filter(text => log.contains(text))
+    clean = run_command(command, input: whole.join("\n"))
+    mangled = run_command(command, input: log)
+    expect mangled.stdout == clean.stdout
+
+    // Each line that isn't just one message is reported once, and only as lost if it had none.
+    var stderr = ""
+    for at, untrimmed in log.split('\n').list() {
+      line = (untrimmed.strip_prefix("\u{feff}") else untrimmed).trim()
+      if line.is_empty() or whole.any(text => text.bytes == line) { continue }
+      stderr += match whole.count(text => line.contains(text)) {
+        0 => "noise: line {at + 1}: the message is damaged, and counts as lost\n"
+        1 => joined(at + 1, "1 whole message")
+        count => joined(at + 1, "{count} whole messages")
+      }
+    }
+
+    expect mangled.stderr == stderr + clean.stderr
+    expect mangled.exit_code == max(clean.exit_code, if stderr == "" { 0 } else { 1 })
+  })
+}
+
 test "a reading that a restart sent again is shown once" with scenarios {
   input = rows([
     "00:00Z,60.0,start,first,1.0,300,e04994f7",
