@@ -22,6 +22,7 @@ None.
 16. `encode` never runs on without sending. Once a write has failed, it asks for no more input.
 17. If a write fails, the command says so and exits with 101, whatever else it reported. A closed pipe ends it quietly instead.
 18. While its output can be written, an encoder that's stopped by SIGTERM or Ctrl-C sends the same messages as one whose input ended after the last whole line that it handled.
+19. What stands beside a whole message in a line never costs that message, and a damaged one is never used.
 
 ## Other rules
 - Times are whole seconds. Only the tables of `assess` give them in local time, and all else is in UTC, including its complaints. A reading in a leap second is reported and skipped, even if it's loud, since the series has no row for it. In a control or an option, a leap second means the second after it.
@@ -44,6 +45,7 @@ None.
 - A second Ctrl-C ends an encoder that's still waiting for its output at once. If Ctrl-C was ignored when it started, as after a script's `&`, it's still ignored.
 - A socket that its reader has closed or reset counts as a closed pipe.
 - SIGQUIT makes Stet's runtime print what the command was waiting for, before it ends by that signal.
+- A message with the right checksum that's spelled as no encoder would, such as with `60` for `60.0`, is only used if it has a line to itself.
 - A report ends at the latest message, unless `--until` says otherwise. The decoder doesn't read the clock.
 - Signs of life are driven by the readings. A monitor whose meter has stopped looks `silent` until it measures again, and that period then shows as `unmeasured`.
 - If a new run's first message is lost, the whole period since the old run's last message is `lost`, and not `restart`. So is the period before a line that names a level that no message at its start has.

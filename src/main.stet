@@ -233,7 +233,7 @@ fn decode(file: cli.File?, options: Decode) -> u8 {
   }
 
   // It decodes all of the messages that it could read, and no others.
-  claim before decoder.decode(received, _) { are_all_parsed(received) }
+  claim before decoder.decode(received, _) { message.are_all_parsed(received) }
 
   log = decode_log(file, options.from, options.until) else return exit_cannot_run
   if options.only != :unobserved { report.print_series(log.spans) }
@@ -249,7 +249,7 @@ fn assess(file: cli.File?, options: Assess) -> u8 {
   }
 
   claim before decoder.decode(received, whole) {
-    are_all_parsed(received)
+    message.are_all_parsed(received)
       and decoder.period_of(received, options.from?.seconds(), options.until?.seconds()) == whole
   }
 
@@ -321,15 +321,7 @@ data DecodedLog { whole: decoder.Period, spans: List<decoder.Span>, exit_code: u
 fn decode_log(file: cli.File?, from: TimeOption?, until: TimeOption?) -> DecodedLog? {
   // A message needs no line ending, since its checksum shows whether it's whole.
   var messages = List<Message>()
-  exit_code = read_lines(
-    file,
-    () => {},
-    (line, _) => {
-      messages.push(message.parse(line) else return "the message is damaged, and counts as lost")
-      none
-    },
-  )
-
+  exit_code = read_lines(file, () => {}, (line, _) => add_messages(line, edit messages))
   if exit_code == exit_cannot_run { return none }
 
   // Empty tables would look as if nothing had been missed.
@@ -346,6 +338,26 @@ fn decode_log(file: cli.File?, from: TimeOption?, until: TimeOption?) -> Decoded
   DecodedLog { whole, spans, exit_code: max(exit_code, conflicts_code) }
 }
 
+// Adds the messages in one line of a log, and returns what's wrong with the line, if anything.
+fn add_messages(line: [u8], edit messages: List<Message>) -> Text? {
+  claim every each in old messages { messages.has(each) }
+  claim every message.parse(_) returned parsed { parsed is not some(each) or messages.has(each) }
+  claim every each in messages {
+    (old messages).has(each) or any message.parse(_) returned parsed { parsed == each }
+  }
+
+  if message.parse(line) is some(only) {
+    messages.push(only)
+    return none
+  }
+
+  whole = message.find_whole(line)
+  if whole.is_empty() { return "the message is damaged, and counts as lost" }
+  messages.extend(whole)
+  count = whole.size.with_noun("whole message", "whole messages")
+  "the line isn't just one message, and only {count} could be used"
+}
+
 // Names two messages for each period of conflict, and returns the exit code.
 fn report_conflicts(spans: [decoder.Span]) -> u8 {
   claim result
@@ -359,13 +371,6 @@ fn report_conflicts(spans: [decoder.Span]) -> u8 {
   }
 
   exit_code
-}
-
-spec fn are_all_parsed(messages: [Message]) -> Bool {
-  (every message.parse(_) returned parsed { parsed is not some(each) or messages.has(each) })
-    and every each in messages {
-      any message.parse(_) returned parsed { parsed == each }
-    }
 }
 
 fn run(command: Command) -> u8 {

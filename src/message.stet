@@ -70,19 +70,65 @@ pub fn Message.to_line(self) -> Text {
   "{body},{checksum(body)}"
 }
 
-// Returns none for a line that's damaged, or that isn't a message.
-pub fn parse(bytes: [u8]) -> Message? {
+const time_size = "2027-01-07T22:00:00Z".size
+const comma_count = 6
+const checksum_size = 8
+
+// Finds the messages that are written just as an encoder writes them, whatever stands beside them.
+//
+// It tries each place where a time could end. It doesn't skip past a message that it finds, since
+// the next one's first digits may have happened to complete its checksum. A try stops at its sixth
+// comma, so only a few tries read each byte, however long the line is.
+pub fn find_whole(bytes: [u8]) -> List<Message> {
+  claim every each in result { is_written_in(bytes, each) }
+  claim are_all_parsed(result)
+
+  var whole = List<Message>()
+  for comma in time_size..bytes.size {
+    if bytes[comma] != ',' or bytes[comma - 1] != 'Z' { continue }
+    text = up_to_checksum_end(bytes[comma - time_size..]) else continue
+    whole.push(parse(text, is_exact: true) else continue)
+  }
+
+  whole
+}
+
+pub spec fn are_all_parsed(messages: [Message]) -> Bool {
+  (every parse(_) returned parsed { parsed is not some(each) or messages.has(each) })
+    and every each in messages {
+      any parse(_) returned parsed { parsed == each }
+    }
+}
+
+spec fn is_written_in(bytes: [u8], message: Message) -> Bool {
+  any start in 0..bytes.size { bytes[start..].starts_with(message.to_line()) }
+}
+
+// What would be the message, if the bytes start with one.
+fn up_to_checksum_end(bytes: [u8]) -> [u8]? {
+  var checksum_at = 0
+  for _ in 0..comma_count { checksum_at += 1 + try bytes[checksum_at..].find(',') }
+  bytes.slice(0, checksum_at + checksum_size)
+}
+
+// Returns none for a line that's damaged, or that isn't a message. With `is_exact`, it also has to
+// be spelled as an encoder would.
+pub fn parse(bytes: [u8], is_exact: Bool = false) -> Message? {
+  claim if is_exact and result is some(message) { message.to_line().bytes == bytes }
+
   (body, some(sum)) = (try bytes.utf8()).cut_last(',') else return none
   if sum != checksum(body) { return none }
   [time, level, reason, link, tolerance, heartbeat] = body.split(',').list() else return none
   point = Point { time: try units.parse_time(time), level: try units.parse_level(level) }
-  Message {
+  message = Message {
     point,
     reason: try Reason.from_name(reason),
     link: try parse_link(link, point.time),
     tolerance: try units.parse_tolerance(tolerance),
     heartbeat: try Heartbeat.of(try heartbeat.parse_digits(10)),
   }
+
+  if is_exact and message.to_line().bytes != bytes { none } else { message }
 }
 
 fn parse_link(text: Str, time: Second) -> Link? {
@@ -102,4 +148,4 @@ fn parse_link(text: Str, time: Second) -> Link? {
   }
 }
 
-fn checksum(body: Str) -> Text { Int(crc.crc32(0, body)).hex(8) }
+fn checksum(body: Str) -> Text { Int(crc.crc32(0, body)).hex(checksum_size) }
