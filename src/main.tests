@@ -1171,3 +1171,28 @@ test "assess has the same complaints and exit codes as decode" with scenarios {
     expect assessed.stderr == decoded.stderr and assessed.stdout.is_empty() == (exit_code == 2)
   })
 }
+
+// README.md's remedy for the misdated messages of one run, whose wrong dates are `times`.
+fn without_misdated(run: Str, times: [Int]) -> Text {
+  var kept = ""
+  for text in run.lines() {
+    sent = message.parse(text) else panic("an encoder wrote it")
+    if not times.has(sent.point.time) { kept += "{text}\n" }
+  }
+
+  kept
+}
+
+test "the remedy for a clock that started at 1970 brings back the earlier levels" with scenarios {
+  series = rows([
+    "00:00Z,60.0,60.0,60.0", "00:01Z,60.0,59.0,61.0", "00:02Z,60.0,59.0,61.0",
+    "00:03Z,60.0,60.0,60.0", "00:04Z,,,", "00:12Z,60.0,60.0,60.0",
+  ])
+  unobserved = rows(["00:04Z,2027-01-07T22:00:11Z,8,lost"])
+  with_tool(() => {
+    earlier = run_command("encode", input: hum(0, 3)).stdout
+    restarted = run_command("encode", input: reading_line(0, 600) + hum(10, 12)).stdout
+    expect run_command("decode", input: earlier + without_misdated(restarted, [0]))
+      == CommandResult { stdout: "{series_heading}{series}\n{unobserved_heading}{unobserved}" }
+  })
+}
