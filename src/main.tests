@@ -1196,3 +1196,30 @@ test "the remedy for a clock that started at 1970 brings back the earlier levels
       == CommandResult { stdout: "{series_heading}{series}\n{unobserved_heading}{unobserved}" }
   })
 }
+
+type FewReadings = Int where 1 <= it <= 5
+
+test "the remedy works for a clock that was behind or ahead by any amount" (
+  error: Jump,
+  is_behind: Bool,
+  is_wrong_from_start: Bool,
+  count: FewReadings,
+) with scenarios {
+  start = units.parse_time("2027-01-07T22:00:12Z") else panic("it's a time")
+  offset = if is_behind { -error.seconds() } else { error.seconds() }
+  times = List.filled_by(count, at => start + at + offset)
+  right = if is_wrong_from_start or is_behind { "" } else { hum(10, 11) }
+  input = right + times.map(time => reading_line(time, 990)).join("") + hum(20, 22)
+  with_tool(() => {
+    earlier = run_command("encode", input: ripple(0, 5)).stdout
+    misdated_run = run_command("encode", input: input).stdout
+    later = run_command("encode", input: ripple(30, 35)).stdout
+    log = earlier + without_misdated(misdated_run, times) + later
+    mended = run_command("decode --only series", input: log)
+    expect mended.exit_code == 0 and not mended.stdout.contains("99.0")
+    for run in [earlier, later] {
+      alone = run_command("decode --only series", input: run).stdout
+      expect mended.stdout.contains(alone.trim_prefix(series_heading))
+    }
+  })
+}
