@@ -49,7 +49,7 @@ None.
 - A report ends at the latest message, unless `--until` says otherwise. The decoder doesn't read the clock.
 - Signs of life are driven by the readings. A monitor whose meter has stopped looks `silent` until it measures again, and that period then shows as `unmeasured`.
 - If a new run's first message is lost, the whole period since the old run's last message is `lost`, and not `restart`. So is the period before a line that names a level that no message at its start has.
-- A `gap` message disputes another run's readings in the time that it spans. So once a reading dated 2072 is sent, all that's measured after a restart is `conflict`, until that message is taken out of the log.
+- A `gap` message disputes another run's readings in the time that it spans. So once a reading dated 2072 is sent, all that's measured after a restart is `conflict`, until that message is taken out of the log. After a reading dated 1970, the next message's `gap` does the same to all that was measured before.
 - An unobserved period before a run's first message is `lost`, and not `restart`, if any message names a missing one that's dated in it. That needn't be the next message by date. A second that just one message speaks for goes by that message, and is never `restart`.
 - Messages don't name their monitor, so two monitors' logs that are mixed only show as conflicts. They take about as long to decode as one log of that size.
 - The two messages that are named for a `conflict` period dispute its first second in the report. Their times may be the same.

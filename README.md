@@ -57,7 +57,40 @@ The input can't always tell a wrong date from an outage. So a reading that's mor
 
 The new reading may then wait in turn. A line that's skipped settles nothing, and that includes a repeat of the waiting second. A control that comes meanwhile counts as if it came before the waiting reading.
 
-**This can't catch** a run's first or last reading, a jump of 60 seconds or less, or a clock that stays wrong for two readings or more. Those are taken as dated, and any earlier readings that follow are reported and skipped, until the time catches up or the encoder is restarted. After a restart, take the misdated messages out of the log, since a `gap` conflicts with all that's sent for the time that it spans.
+**This can't catch** a run's first or last reading, a jump of 60 seconds or less, or a clock that stays wrong for two readings or more. Those are taken as dated, and any earlier readings that follow are reported and skipped, until the time catches up or the encoder is restarted.
+
+### Mending a log with wrong dates
+
+A `gap` conflicts with all else that's sent for the time that it spans. So whether the clock was behind or ahead, take these out of the log:
+
+1. Every message with a wrong date.
+2. **Any `gap` message that counts back to one of those, though its own date is right.** It's the next message of the same run.
+
+Here a monitor restarted with its clock at 1970, for one reading. Both the third message and the fourth have to go:
+
+    $ cat behind.txt
+    2027-01-07T22:00:00Z,60.0,start,first,1.0,300,e04994f7
+    2027-01-07T22:00:03Z,60.0,end,line:3:60.0,1.0,300,7b7dcb2e
+    1970-01-01T00:00:00Z,60.0,start,first,1.0,300,c3d8da79
+    2027-01-07T22:00:10Z,60.0,start,gap:1799359210,1.0,300,f6b7fe7e
+    2027-01-07T22:00:12Z,60.0,end,line:2:60.0,1.0,300,194fc723
+    $ sed 3,4d behind.txt | noise decode --only unobserved
+    first,last,seconds,cause
+    2027-01-07T22:00:04Z,2027-01-07T22:00:11Z,8,lost
+
+The earlier levels are back. That costs the `gap` message's own reading, even if it's loud, and the line that starts from it.
+
+If the clock was ahead, restart the encoder too, since it skips the readings that are dated right. The `gap` is then among the misdated messages, and the new run's `first` stays:
+
+    $ cat ahead.txt
+    2027-01-07T22:00:00Z,60.0,start,first,1.0,300,e04994f7
+    2072-01-07T22:00:01Z,60.0,start,gap:1420070401,1.0,300,4c357eb8
+    2072-01-07T22:00:02Z,60.0,end,line:1:60.0,1.0,300,d886347c
+    2027-01-07T22:00:10Z,60.0,start,first,1.0,300,e1fc69ea
+    2027-01-07T22:00:12Z,60.0,end,line:2:60.0,1.0,300,194fc723
+    $ sed 2,3d ahead.txt | noise decode --only unobserved
+    first,last,seconds,cause
+    2027-01-07T22:00:01Z,2027-01-07T22:00:09Z,9,restart
 
 ## Decoding
 

@@ -1177,7 +1177,8 @@ fn without_misdated(run: Str, times: [Int]) -> Text {
   var kept = ""
   for text in run.lines() {
     sent = message.parse(text) else panic("an encoder wrote it")
-    if not times.has(sent.point.time) { kept += "{text}\n" }
+    is_gap_after = sent.link is :gap(previous) and times.has(previous)
+    if not times.has(sent.point.time) and not is_gap_after { kept += "{text}\n" }
   }
 
   kept
