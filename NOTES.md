@@ -42,6 +42,7 @@ None.
 - Of two controls of one kind for the same second, the one that comes later wins. A control that's dated no later than the last reading taken is reported as late, and counts from the next reading, unless one of its kind with a later time has begun.
 - A restart forgets the controls. `--tolerance` and `--heartbeat` are then in force until the controls are sent again.
 - A stopped encoder leaves out a partial line without a complaint. If it has a backlog, it leaves out whole lines too, from the first that it didn't handle.
+- A blocked standard error costs a stopped encoder no message, but it may then take about 7 seconds to end.
 - A second Ctrl-C ends an encoder that's still waiting for its output at once. If Ctrl-C was ignored when it started, as after a script's `&`, it's still ignored.
 - A socket that its reader has closed or reset counts as a closed pipe.
 - SIGQUIT makes Stet's runtime print what the command was waiting for, before it ends by that signal.

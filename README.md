@@ -8,7 +8,7 @@ Build it with `stet release -o out/noise`, and put out/ on your PATH.
 
     noise encode [FILE] [--tolerance 1.0] [--threshold 85.0] [--heartbeat 5m]
 
-It reads FILE or standard input, and prints each message as soon as it's decided. A reading is `TIME,LEVEL`, with an RFC 3339 time and a level in whole tenths of a decibel. A control message is `TIME,tolerance,DB` or `TIME,heartbeat,DURATION`. It sets the tolerance or the heartbeat from TIME on, until another of its kind begins, and can come anywhere before the readings that it's for. The encoder doesn't remember it after a restart, so send it again. To stop the encoder, end its input, since a signal loses the readings since the last message.
+It reads FILE or standard input, and prints each message as soon as it's decided. A reading is `TIME,LEVEL`, with an RFC 3339 time and a level in whole tenths of a decibel. A control message is `TIME,tolerance,DB` or `TIME,heartbeat,DURATION`. It sets the tolerance or the heartbeat from TIME on, until another of its kind begins, and can come anywhere before the readings that it's for. The encoder doesn't remember it after a restart, so send it again.
 
     $ cat readings.csv
     2027-01-07T22:00:00Z,tolerance,0.5
@@ -28,6 +28,12 @@ It reads FILE or standard input, and prints each message as soon as it's decided
     2027-01-07T22:00:02Z,60.1,end,line:3:61.0,0.5,300,7f08e8f5
 
 A message gives its time, level, reason, link, tolerance, heartbeat in seconds, and a CRC-32 of what's before the last comma. The link `line:2:60.0` means that a line joins it to the message 2 seconds earlier, whose level was 60.0, `gap:2` that nothing was measured in between, and `first` that the encoder has just started. Older encoders wrote just `line:2`, which is still read.
+
+### Stopping
+
+To stop the encoder, end its input, or send it SIGTERM or Ctrl-C. At either signal it stops reading, sends what it would if its input had ended after the last whole line that it handled, and then ends by that signal. A line that has only partly arrived is left out.
+
+It waits about 5 seconds for an output that's blocked. Then it ends by the signal anyway, and says on standard error that the grace period ran out. That loses the last messages and may leave half of one, and so may any other signal.
 
 ### Changing the heartbeat
 
@@ -127,6 +133,8 @@ The reading was from `low` to `high`. An unobserved period has one row with no l
 
 A message speaks for its own second, and for those between it and the message that its link names. Identical messages count once. A second that several speak for is exact if they're all dated that second with the same level, and otherwise it's a `conflict`. A line can still start from a disputed message. For each `conflict` period in the report, standard error names the times of two messages that conflict there, whichever tables are printed.
 
+Every whole message is used, wherever it stands in a line, so a new run can be appended to a log that was cut in mid-line. Whole means written as an encoder writes it, with the right checksum. A line that isn't just one message is reported once, by its number, with how many of its messages were used if it had any.
+
 ## Assessing
 
     noise assess [FILE] [--from TIME] [--until TIME] [--zone UTC] [--by period|hour]
@@ -174,7 +182,7 @@ An event is an unbroken run of observed seconds whose low bounds are above `--ab
 
 ## Exit codes, time and memory
 
-The commands exit with 1 if they reported a bad line or a conflict and went on, and with 2 for a wrong option, unreadable input or an empty period. They exit with 101 if their output can't be written.
+The commands exit with 1 if they reported a bad line or a conflict and went on, and with 2 for a wrong option, unreadable input or an empty period. If their output can't be written, they say so and exit with 101, whatever else they reported, and even after a stop signal. `encode` does that at the first write that fails, without waiting for more input. A closed pipe, as with `| head`, ends a command quietly, by SIGPIPE.
 
 The encoder's memory doesn't grow with the readings, and it takes about 6 seconds for a year of them. The decoder holds every message, at about 250 bytes each. So does `assess`, which takes about a second for a year's log of a million messages. Its time grows with the observed seconds and the rows, and its memory with neither. A misdated message can call for 10,000 years of rows, which take about a minute by the hour.
 
@@ -183,7 +191,7 @@ The encoder's memory doesn't grow with the readings, and it takes about 6 second
 These hold for all readings and settings, and src/promise.stet states the main ones. They have three limits:
 
 - **Reading and writing text is only tested.** The proofs start once a line has been read, and stop where a message or a row is turned into text.
-- **"Sent" and "printed" don't mean that the output was written.** On a full disk it can be lost without a warning, as REVIEWS.md shows.
+- **"Sent" and "printed" don't mean that the output was written.** The rules under "Lost output" say what happens if it wasn't.
 - **What's said about the real readings doesn't cover an older encoder's messages** (`line:2`). If a restart repeats a second and a message for it is lost, those can show a wrong level, or an event that didn't happen.
 
 **Encoding**
@@ -196,7 +204,7 @@ These hold for all readings and settings, and src/promise.stet states the main o
 - A reading above the threshold is sent as soon as it's taken.
 - After each reading that's taken, the last message is younger than both the heartbeat in force and the one that it gave. The reasons `start` and `loud` come before `heartbeat`.
 - No message is wasted: the reason that each one gives is true, and a run sends no second twice. That doesn't make them the fewest possible, since a line ends at the first reading that it can't reach.
-- `noise encode` encodes with the options that it was given, prints the encoder's messages and no others, and sends the last reading when the input ends.
+- `noise encode` encodes with the options that it was given, prints the encoder's messages and no others, and sends the last reading when it stops reading, unless a write has failed. That SIGTERM and Ctrl-C stop it in that way is only tested.
 
 **Decoding** a log with any restarts, and with any messages lost, repeated or reordered:
 - A second is `conflict` just when messages dispute it. Neighboring seconds with the same cause make one period, and the two messages that are picked for a `conflict` do dispute it.
@@ -207,6 +215,7 @@ These hold for all readings and settings, and src/promise.stet states the main o
 - If a sign of life is overdue at `--until`, all the time since the latest message is `silent`. The latest goes by date, so **one message that's misdated into the future hides a silence.**
 - Each second of the period is printed just once: with a level in the series, or in an unobserved period. No other second is printed. The series is in order, and has an empty row where each unobserved period begins.
 - By default, the period is from the first second that a message mentions to the latest message. That takes in every reading of a finished run whose first and last messages arrived.
+- A message that's taken from part of a line stands there just as an encoder writes it, checksum and all. That's checked for each one. That every such message is found is only tested.
 - `noise decode` uses every message that it could read, and prints just the tables that were asked for, unless the input is unreadable or the period is empty.
 
 **If each run's readings are dated after those of the run before,** the rules below hold too. A restart that repeats a second or turns the clock back breaks that, and so can a misdated reading that's taken.
@@ -223,6 +232,10 @@ These hold for all readings and settings, and src/promise.stet states the main o
 - Whatever is lost, repeated or reordered, each second of a listed event had a reading above `--above`.
 - `noise assess` reads a log and picks its period as `decode` does, goes by the options that it was given, and prints just the tables that were asked for.
 
+**Lost output,** given that Stet's runtime reports each write that fails:
+- `noise encode` only asks for more input once all of its messages so far have been written.
+- Each command checks its output after the last thing that it prints. If a write failed, and not for a closed pipe, it complains and returns 101, whatever else it reported. That a stop signal doesn't take the place of that code is only tested.
+
 No index, sum or range check in this program's own code can fail, apart from the counts of input lines and of a row's observed seconds. That each Leq is a finite number is checked on every call.
 
 ## What's only tested
@@ -232,6 +245,9 @@ No index, sum or range check in this program's own code can fail, apart from the
 - Looking up a zone's offsets, and writing local times.
 - That input with no heartbeat control gives the same messages as it did before there were such controls.
 - That every line of input is passed on, and that `noise encode` treats them all as one run.
-- Error messages and exit codes, including those for a misdated reading and for conflicts. The exit code for output that can't be written isn't tested.
+- Error messages and exit codes, including those for a misdated reading and for conflicts. That a closed pipe ends a command quietly.
 - That the built program prints each message just once, and without waiting for more input.
+- That a stopped encoder sends what it would at the end of its input, leaves no half message, and ends by the signal in time.
+- That every whole message in a line is found, in time that's in proportion to the line's length.
+- The remedy for a log with wrong dates.
 - That an older encoder's messages are read and joined.

@@ -1,5 +1,7 @@
 # Reviews
 
+Each review describes the commit that it names. Since then, the first one's two bugs and its gap 6 have been fixed, and so have the second one's gaps 2 and 5. README.md has a remedy that works for the first one's gap 1, and the owner has settled its gap 9. The other gaps stay as limits.
+
 ## 2027-01-07, at 415f12a
 
 ### Bugs, worst first
