@@ -1224,3 +1224,51 @@ test "the remedy works for a clock that was behind or ahead by any amount" (
     }
   })
 }
+
+test "a loud run is encoded, decoded and assessed, with each exit code" with scenarios {
+  readings = rows(["00:00Z,99.0", "00:01Z,99.0", "00:02Z,99.0", "00:03Z,99.0"])
+  sent = rows([
+    "00:00Z,99.0,start,first,1.0,300,989636cc",
+    "00:01Z,99.0,loud,line:1:99.0,1.0,300,d43e68a6",
+    "00:02Z,99.0,loud,line:1:99.0,1.0,300,1d216019",
+    "00:03Z,99.0,loud,line:1:99.0,1.0,300,ecfb65b3",
+  ])
+  series = series_heading + readings.replace("\n", ",99.0,99.0\n")
+  assessment = """
+    first,last,period,seconds,observed,leq,low,high,least,events,verdict
+    2027-01-07T07:00:00+00:00,2027-01-07T22:59:59+00:00,day,57600,4,99.0,99.0,99.0,57.4,1,
+
+    first,last,seconds,peak,cut
+    2027-01-07T22:00:00+00:00,2027-01-07T22:00:03+00:00,4,99.0,yes
+
+    """
+  with_tool(() => {
+    expect run_command("encode", input: readings) == CommandResult { stdout: sent }
+
+    write_file("sent.txt", sent)
+    expect run_command("decode sent.txt")
+      == CommandResult { stdout: "{series}\n{unobserved_heading}" }
+
+    assessed = run_command("assess", input: "junk\n{sent}")
+    expect assessed.exit_code == 1 and assessed.stderr.contains("line 1")
+    expect assessed.stdout == assessment
+
+    missing = run_command("decode missing.txt")
+    expect missing.exit_code == 2
+      and missing.stdout == ""
+      and missing.stderr.contains("missing.txt")
+  })
+}
+
+test "a bad line in a file of readings leaves a gap" with scenarios {
+  with_tool(() => {
+    write_file("readings.csv", hum(0, 0) + "junk\n" + hum(2, 3))
+    encoded = run_command("encode readings.csv")
+    expect encoded.exit_code == 1 and encoded.stderr.contains("line 2")
+    expect encoded.stdout == rows([
+      "00:00Z,60.0,start,first,1.0,300,e04994f7",
+      "00:02Z,60.0,start,gap:2,1.0,300,7180e228",
+      "00:03Z,60.0,end,line:1:60.0,1.0,300,9a130f83",
+    ])
+  })
+}
