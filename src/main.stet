@@ -388,12 +388,21 @@ fn run(command: Command) -> u8 {
   }
 }
 
+spec fn is_output_a_pipe() -> Bool {
+  any io.stat(path) returned found { path.display() == "/dev/stdout" and found?.kind == :pipe }
+}
+
 fn main() -> u8 {
-  // A command finds out whether all that it printed was written. If it wasn't, and the reader
-  // hadn't closed its pipe, it complains and exits with 101, whatever else it reported.
+  // A command finds out whether all that it printed was written. If it wasn't, it complains and
+  // exits with 101, whatever else it reported, unless the output is a pipe that its reader closed.
   claim cli.report called or after Console.print(_) returned _ { Stdout.flush called }
   claim (result == 101 and io.report(101, _) called)
-    or every Stdout.flush returned outcome { outcome is :done | :failed(:closed) }
+    or (every Stdout.flush returned outcome { outcome is :done })
+    or (is_output_a_pipe()
+      and every Stdout.flush returned outcome { outcome is :done | :failed(:closed) })
+
+  // Any other way of printing lets the runtime end the program quietly when a write fails.
+  claim never uses Stdout except [io.write_stdout, cli.read, cli.report]
 
   command = cli.read<Command>("noise") catch e { return cli.report(e) }
   if command is not :encode(_, _) { return run(command) }

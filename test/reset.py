@@ -1,11 +1,15 @@
 #!/usr/bin/env python3
 """A connection that's reset is lost output, and isn't taken for a reader that had enough."""
 import contextlib
+import itertools
 import os
+import random
 import select
+import signal
 import socket
 import struct
 import subprocess
+import time
 
 PROGRAM = os.environ["PROGRAM"]
 LOST = b"noise: the output couldn't be written: "
@@ -49,9 +53,14 @@ def started(command, output):
             process.kill()
 
 
-def run(command, text, output):
+def run(command, text, output, ignored=()):
     return subprocess.run(
-        [PROGRAM, *command.split()], input=text, stdout=output, stderr=subprocess.PIPE, timeout=60
+        [PROGRAM, *command.split()],
+        input=text,
+        stdout=output,
+        stderr=subprocess.PIPE,
+        timeout=60,
+        preexec_fn=lambda: [signal.signal(each, signal.SIG_IGN) for each in ignored],
     )
 
 
@@ -98,3 +107,126 @@ for command, text in [("encode", b"".join(LOUD)), ("decode", MESSAGES), ("assess
         connection.output.close()
         assert (done.returncode, done.stderr) == (usual.returncode, usual.stderr), done
         assert connection.receive() == right
+
+
+def reset_connection():
+    connection = Connection()
+    connection.reset()
+    return connection.output.detach()
+
+
+def connection_with_its_error_read():
+    """Only the first call after a reset is told of it. Later writes fail as on a closed pipe."""
+    connection = Connection()
+    connection.reset()
+    connection.output.getsockopt(socket.SOL_SOCKET, socket.SO_ERROR)
+    return connection.output.detach()
+
+
+def closed_unix_socket():
+    output, receiver = socket.socketpair()
+    receiver.close()
+    return output.detach()
+
+
+def hung_up_terminal():
+    receiver, output = os.openpty()
+    os.close(receiver)
+    return output
+
+
+def full_device():
+    return os.open("/dev/full", os.O_WRONLY)
+
+
+def closed_pipe():
+    receiver, output = os.pipe()
+    os.close(receiver)
+    return output
+
+
+def closed_named_pipe():
+    os.mkfifo("named")
+    receiver = os.open("named", os.O_RDONLY | os.O_NONBLOCK)
+    output = os.open("named", os.O_WRONLY)
+    os.close(receiver)
+    os.remove("named")
+    return output
+
+
+# Of the outputs that can't be written, just a pipe is quiet. That holds for all that the program
+# prints, however much is still to come, and whichever signals were ignored when it started.
+PIPES = [closed_pipe, closed_named_pipe]
+OTHERS = [
+    reset_connection,
+    connection_with_its_error_read,
+    closed_unix_socket,
+    hung_up_terminal,
+    full_device,
+]
+COMMANDS = [
+    ("encode", QUIET),
+    ("decode", MESSAGES),
+    ("decode --only series", MESSAGES),
+    ("decode --only unobserved", MESSAGES),
+    ("assess", MESSAGES),
+    ("assess --only levels", MESSAGES),
+    ("assess --only events", MESSAGES),
+    ("assess --by hour --until 9999-01-01T00:00:00Z", MESSAGES),
+    ("--help", b""),
+    ("encode --help", b""),
+]
+IGNORED = [[], [signal.SIGTERM], [signal.SIGPIPE]]
+for broken, (command, text), ignored in itertools.product(PIPES + OTHERS, COMMANDS, IGNORED):
+    output = broken()
+    done = run(command, text, output, ignored)
+    os.close(output)
+    if broken in PIPES:
+        quiet_end = 141 if signal.SIGPIPE in ignored else -signal.SIGPIPE
+        assert (done.returncode, done.stderr) == (quiet_end, b""), (broken, ignored, done)
+    else:
+        assert done.returncode == 101, (broken, ignored, done)
+        assert_lost(done.returncode, done.stderr)
+
+# Wherever the reset comes in a long output, it's reported, and what came before it was right.
+with open("readings", "w") as file:
+    for second in range(100_000):
+        stamp = time.strftime("%Y-%m-%dT%H:%M:%SZ", time.gmtime(1_799_359_200 + second))
+        print(f"{stamp},{[60, 99][second % 2]}.0", file=file)
+with open("log", "wb") as file:
+    run("encode readings", b"", file)
+
+
+def narrow_connection():
+    """It holds far less than any of these outputs, so the command has to wait for its receiver."""
+    connection = Connection()
+    connection.output.setsockopt(socket.SOL_SOCKET, socket.SO_SNDBUF, 65_536)
+    connection.receiver.setsockopt(socket.SOL_SOCKET, socket.SO_RCVBUF, 65_536)
+    return connection
+
+
+draws = random.Random(1)
+for command in ["encode readings", "decode log", "assess log"]:
+    right = run(command, b"", subprocess.PIPE).stdout
+    for size in [1] + [draws.randrange(len(right) // 2) for _ in range(5)]:
+        connection = narrow_connection()
+        with started(command, connection.output) as process:
+            assert connection.receive(size) == right[:size]
+            connection.reset()
+            assert_lost(process.wait(30), process.stderr.read())
+
+    # A receiver that's slow loses nothing.
+    connection = narrow_connection()
+    with started(command, connection.output) as process:
+        connection.output.close()
+        time.sleep(0.5)
+        assert connection.receive() == right
+        assert (process.wait(30), process.stderr.read()) == (0, b"")
+
+# A stop signal still ends the other commands at once, while they wait for their receiver.
+for command in ["decode log", "assess log"]:
+    connection = narrow_connection()
+    with started(command, connection.output) as process:
+        connection.receive(1)
+        process.terminate()
+        assert (process.wait(4), process.stderr.read()) == (-signal.SIGTERM, b"")
