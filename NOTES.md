@@ -20,7 +20,7 @@ None.
 14. Input with no heartbeat control gives the same messages as it did before there were such controls.
 15. A longer heartbeat never puts off a sign of life that the last message has promised, since `decode` would call the monitor `silent`. That one early message gives the longer heartbeat, and the wait is longer from then on.
 16. `encode` never runs on without sending. Once a write has failed, it asks for no more input.
-17. If a write fails, the command says so and exits with 101, whatever else it reported. A closed pipe ends it quietly instead.
+17. If a write fails, the command says so and exits with 101, whatever else it reported. A reset connection is no exception. Only a pipe that its reader closed ends it quietly instead.
 18. While its output can be written, an encoder that's stopped by SIGTERM or Ctrl-C sends the same messages as one whose input ended after the last whole line that it handled.
 19. What stands beside a whole message in a line never costs that message, and a damaged one is never used.
 
@@ -44,7 +44,8 @@ None.
 - A stopped encoder leaves out a partial line without a complaint. If it has a backlog, it leaves out whole lines too, from the first that it didn't handle.
 - A blocked standard error costs a stopped encoder no message, but it may then take about 7 seconds to end.
 - A second Ctrl-C ends an encoder that's still waiting for its output at once. If Ctrl-C was ignored when it started, as after a script's `&`, it's still ignored.
-- A socket that its reader has closed or reset counts as a closed pipe.
+- The program looks at /dev/stdout to tell a pipe from a socket. Where it can't, as on a Linux without /proc, a closed pipe counts as lost output too.
+- Once a write has failed, `encode` handles no more lines, so it doesn't report later bad ones.
 - SIGQUIT makes Stet's runtime print what the command was waiting for, before it ends by that signal.
 - A message with the right checksum that's spelled as no encoder would, such as with `60` for `60.0`, is only used if it has a line to itself.
 - A report ends at the latest message, unless `--until` says otherwise. The decoder doesn't read the clock.

@@ -1,4 +1,4 @@
-// The command line, the input and the output. Apart from report, no other module uses a port.
+// The command line, the input and the exit code. Only output and report use a port too.
 must only panic explicitly
 
 import cli
@@ -14,6 +14,7 @@ import ./decoder
 import ./events
 import ./message { Message }
 import ./monitor { Monitor, Settings }
+import ./output { LostOutput, Output }
 import ./report
 import ./units { Decibels }
 
@@ -83,6 +84,7 @@ type HeartbeatOption = Duration
 const exit_bad_input = 1
 const exit_cannot_run = 2
 const exit_lost_output = 101
+const exit_closed_pipe = unix.SignalKind.pipe.exit_code()
 
 // How long a stopped encoder may wait for its output. The runtime waits up to 5 s for a standard
 // error that's blocked, so any less could let a complaint cost the last messages.
@@ -94,25 +96,36 @@ const byte_order_mark = "\u{feff}"
 // wrong with it, if anything. That's reported and the rest are still read, since one bad line
 // mustn't take a monitor off the air. Returns the exit code.
 //
-// `before_waiting` is called whenever the next line has yet to be read from the input.
-fn read_lines<E>(
+// `flush` sends what `handle` has put in `results`. It's called whenever the next line has yet to
+// be read, and before a complaint, so that the two stay in order if they go to the same place.
+fn read_lines<T: Any, E>(
   file: cli.File?,
-  before_waiting: fn() fails E,
-  handle: fn([u8], Bool) -> Text?,
+  edit results: T,
+  flush: fn(edit T) fails E,
+  handle: fn([u8], Bool, edit T) -> Text? fails E,
 ) -> u8 {
   var line_number = 0, exit_code: u8 = 0
   {
     var input = io.reader_or_stdin(file?.path())
     loop {
-      if not input.buffered().has('\n') { before_waiting() }
+      invariant exit_code <= exit_bad_input
+      invariant not io.write_stdout failed _
+
+      if not input.buffered().has('\n') { flush(edit results) }
       start = input.position()
       bytes = input.read_until('\n') else break
       has_ending = input.position() - start > bytes.size
       line_number += 1
       if is_stopped(line_number, has_ending) { break }
       line = (bytes.strip_prefix(byte_order_mark) else bytes[..]).trim()
-      if not line.is_empty() and handle(line, has_ending) is some(problem) {
-        exit_code = complain(exit_bad_input, "line {line_number}: {problem}")
+      if not line.is_empty() and handle(line, has_ending, edit results) is some(problem) {
+        complaint = "line {line_number}: {problem}"
+        flush(edit results) catch lost {
+          _ = complain(exit_bad_input, complaint)  // Lost output doesn't hide the bad line.
+          fail lost
+        }
+
+        exit_code = complain(exit_bad_input, complaint)
       }
     }
   } catch io.Error(e) {
@@ -137,17 +150,10 @@ fn complain(exit_code: u8, problem: Str) -> u8 {
   io.report(exit_code, "noise: {system.unquoted_line(problem)}")
 }
 
-type LostOutput { reason: system.FsError }
-
-// Printing is buffered and never fails, so this is the only way to learn of a write that failed.
-fn flush() {
-  if Stdout.flush() is :failed(reason) { fail LostOutput { reason } }
-}
-
 // Returns the exit code. A reader that has closed its pipe wanted no more, so that's no complaint.
-fn LostOutput.report(self) -> u8 {
-  if @reason is :closed { return unix.SignalKind.pipe.exit_code() }
-  complain(exit_lost_output, "the output couldn't be written: {@reason}")
+fn report_loss(lost: LostOutput) -> u8 {
+  if lost.is_closed_pipe() { return exit_closed_pipe }
+  complain(exit_lost_output, "the output couldn't be written: {lost.reason}")
 }
 
 spec fn lines_of(messages: [Message]) -> [u8] {
@@ -155,32 +161,45 @@ spec fn lines_of(messages: [Message]) -> [u8] {
   lines_of(messages[..messages.size - 1]) + last.to_line().bytes + ['\n']
 }
 
-fn transmit(messages: [Message]) {
-  claim io.printed() == lines_of(messages)
+fn transmit(messages: [Message], edit out: Output) {
+  claim if succeeds { out.printed() == (old out.pending) + lines_of(messages) }
 
-  for each in messages { Console.print(each.to_line()) }
+  for each in messages {
+    invariant not io.write_stdout failed _
+
+    out.print(each.to_line())
+  }
 }
 
 fn encode(file: cli.File?, options: Encode) -> u8 {
+  claim output.is_loss_passed_on(fails, fails LostOutput { reason: :closed })
   claim before Monitor.read_line(station, _, _) { follows_options(station, options) }
 
   // It transmits what the monitor returns, and nothing else.
-  claim after Monitor.read_line(_, _, _) returned outcome { transmit(outcome.messages) called }
-  claim after Monitor.finish(_) returned messages { transmit(messages) called }
-  claim before transmit(messages) {
+  claim after Monitor.read_line(_, _, _) returned outcome { transmit(outcome.messages, _) called }
+  claim after Monitor.finish(_) returned messages { transmit(messages, _) called }
+  claim before transmit(messages, _) {
     (last Monitor.read_line returned latest and latest.messages == messages)
       or (last Monitor.finish returned final and final == messages)
   }
 
-  claim never uses Console except [transmit]
+  claim never uses Output.print except [transmit]
+  claim never uses output.write except [Output.flush]
 
   // It only asks for more input once all that it has transmitted is known to be written.
   claim before io.Reader.read_until(input, _, _) {
-    input.buffered().has('\n') or after transmit(_) returned _ { Stdout.flush returned :done }
+    input.buffered().has('\n') or after transmit(_, _) returned _ { Output.flush returned _ }
+  }
+
+  claim before io.Reader.read_until(_, _, _) { not io.write_stdout failed _ }
+
+  // It leaves nothing unwritten at the end.
+  claim if succeeds {
+    after transmit(_, _) returned _ { Output.flush returned _ }
   }
 
   // It finishes even if the input breaks off. Doing so any sooner would waste a message.
-  claim if succeeds { Monitor.finish called } else { Stdout.flush returned :failed(_) }
+  claim if succeeds { Monitor.finish called }
   claim before Monitor.read_line(_, _, _) { not Monitor.finish called }
 
   settings = Settings {
@@ -189,14 +208,15 @@ fn encode(file: cli.File?, options: Encode) -> u8 {
     heartbeat: options.heartbeat.seconds(),
   }
 
-  var station = Monitor(settings)
-  exit_code = read_lines(file, flush, (line, has_ending) => {
+  var station = Monitor(settings), out = Output()
+  exit_code = read_lines(file, edit out, Output.flush, (line, has_ending, edit sent) => {
     outcome = station.read_line(line, has_ending) catch problem { return problem.explain() }
-    transmit(outcome.messages)
+    transmit(outcome.messages, edit sent)
     outcome.misdated.map(time => monitor.Problem.misdated(time).explain())
   })
 
-  transmit(station.finish())
+  transmit(station.finish(), edit out)
+  out.flush()
   exit_code
 }
 
@@ -217,14 +237,15 @@ spec fn tables_of(spans: [decoder.Span], only: DecodeTable?) -> [u8] {
 }
 
 fn decode(file: cli.File?, options: Decode) -> u8 {
-  claim if result == exit_cannot_run {
-    Console.print never called
-  } else {
+  claim output.is_loss_passed_on(fails, fails LostOutput { reason: :closed })
+  claim if succeeds and result == exit_cannot_run {
+    io.write_stdout never called
+  } else if succeeds {
     any decoder.decode(_, _) returned spans { io.printed() == tables_of(spans, options.only) }
   }
 
   // It only refuses for unreadable input or an empty period.
-  claim if result == exit_cannot_run {
+  claim if succeeds and result == exit_cannot_run {
     io.reader_or_stdin failed _ or io.Reader.read_until failed _ or decoder.period_of returned none
   }
 
@@ -237,14 +258,16 @@ fn decode(file: cli.File?, options: Decode) -> u8 {
 
   log = decode_log(file, options.from, options.until) else return exit_cannot_run
   if options.only != :unobserved { report.print_series(log.spans) }
-  if options.only is none { Console.print("") }
+  if options.only is none { output.write("\n") }
   if options.only != :series { report.print_unobserved(log.spans) }
   log.exit_code
 }
 
 fn assess(file: cli.File?, options: Assess) -> u8 {
+  claim output.is_loss_passed_on(fails, fails LostOutput { reason: :closed })
+
   // It reads the log just as `decode` does.
-  claim if result == exit_cannot_run {
+  claim if succeeds and result == exit_cannot_run {
     io.reader_or_stdin failed _ or io.Reader.read_until failed _ or decoder.period_of returned none
   }
 
@@ -264,35 +287,43 @@ fn assess(file: cli.File?, options: Assess) -> u8 {
       and are_rules_of(rules, options)
   }
 
-  claim if result == exit_cannot_run {
-    Console.print never called
-  } else {
+  claim if succeeds and result == exit_cannot_run {
+    io.write_stdout never called
+  } else if succeeds {
     any Assess.rules(_) returned rules {
-      are_rules_of(rules, options) and any events.find(_, _) returned found {
-        if options.only == :events {
-          io.printed() == report.events_table(found, rules.calendar)
-        } else {
-          any report.print_levels(_, _, _, _) returned rows {
-            io.printed()
-              == report.levels_table(rows, rules.calendar)
-                + if options.only is none {
-                  ['\n'] + report.events_table(found, rules.calendar)
-                } else {
-                  []
-                }
-          }
-        }
-      }
+      are_rules_of(rules, options)
+        and any events.find(_, _) returned found { are_tables_printed(found, rules, options.only) }
     }
   }
 
   log = decode_log(file, options.from, options.until) else return exit_cannot_run
   rules = options.rules()
   found = events.find(log.spans, options.above.units)
-  if options.only != :events { _ = report.print_levels(log.whole, log.spans, found, rules) }
-  if options.only is none { Console.print("") }
-  if options.only != :levels { report.print_events(found, rules.calendar) }
+  print_assessment(log, found, rules, options.only)
   log.exit_code
+}
+
+fn print_assessment(log: DecodedLog, found: [events.Event], rules: Rules, only: AssessTable?) {
+  proved require decoder.are_unbroken(log.spans) and events.are_in_order(found)
+
+  claim if succeeds { are_tables_printed(found, rules, only) }
+
+  if only != :events { _ = report.print_levels(log.whole, log.spans, found, rules) }
+  if only is none { output.write("\n") }
+  if only != :levels { report.print_events(found, rules.calendar) }
+}
+
+spec fn are_tables_printed(found: [events.Event], rules: Rules, only: AssessTable?) -> Bool {
+  events_table = report.events_table(found, rules.calendar)
+  if only == :events {
+    io.printed() == events_table
+  } else {
+    any report.print_levels(_, _, _, _) returned rows {
+      io.printed()
+        == report.levels_table(rows, rules.calendar)
+          + if only is none { ['\n'] + events_table } else { [] }
+    }
+  }
 }
 
 spec fn are_rules_of(rules: Rules, options: Assess) -> Bool {
@@ -319,9 +350,20 @@ data DecodedLog { whole: decoder.Period, spans: List<decoder.Span>, exit_code: u
 
 // Reads a log, and reports what's wrong with it. Returns none if no report can be made.
 fn decode_log(file: cli.File?, from: TimeOption?, until: TimeOption?) -> DecodedLog? {
+  claim if result is some(log) {
+    log.exit_code != exit_cannot_run
+  } else {
+    io.reader_or_stdin failed _ or io.Reader.read_until failed _ or decoder.period_of returned none
+  }
+
   // A message needs no line ending, since its checksum shows whether it's whole.
   var messages = List<Message>()
-  exit_code = read_lines(file, () => {}, (line, _) => add_messages(line, edit messages))
+  exit_code = read_lines(
+    file,
+    edit messages,
+    (edit _) => {},
+    (line, _, edit found) => add_messages(line, edit found),
+  )
   if exit_code == exit_cannot_run { return none }
 
   // Empty tables would look as if nothing had been missed.
@@ -374,41 +416,63 @@ fn report_conflicts(spans: [decoder.Span]) -> u8 {
 }
 
 fn run(command: Command) -> u8 {
+  claim is_loss_reported(result)
+
   {
-    exit_code = match command {
+    match command {
       :encode(file, options) => encode(file, options)
       :decode(file, options) => decode(file, options)
       :assess(file, options) => assess(file, options)
     }
-
-    flush()
-    exit_code
   } catch lost {
-    lost.report()
+    report_loss(lost)
   }
 }
 
-spec fn is_output_a_pipe() -> Bool {
-  any io.stat(path) returned found { path.display() == "/dev/stdout" and found?.kind == :pipe }
+// Prints the help that was asked for, or reports what's wrong with the command line.
+fn explain_usage(problem: cli.Error) -> u8 {
+  if problem.reason is not :help { return cli.report(problem) }
+  output.write(problem.help.map(line => "{line}\n").join("")) catch lost {
+    return report_loss(lost)
+  }
+
+  0
+}
+
+// Whether any write that failed got a complaint and 101, unless it met a pipe that was closed.
+spec fn is_loss_reported(exit_code: u8) -> Bool {
+  (exit_code == 101 and io.report(101, _) called)
+    or not io.write_stdout failed _
+    or (output.is_a_pipe() and every io.write_stdout failed e { e.reason is :closed })
 }
 
 fn main() -> u8 {
-  // A command finds out whether all that it printed was written. If it wasn't, it complains and
-  // exits with 101, whatever else it reported, unless the output is a pipe that its reader closed.
-  claim cli.report called or after Console.print(_) returned _ { Stdout.flush called }
-  claim (result == 101 and io.report(101, _) called)
-    or (every Stdout.flush returned outcome { outcome is :done })
-    or (is_output_a_pipe()
-      and every Stdout.flush returned outcome { outcome is :done | :failed(:closed) })
+  // If a write fails, the command complains and exits with 101, whatever else it reported, unless
+  // the output is a pipe that its reader closed.
+  claim is_loss_reported(result)
 
-  // Any other way of printing lets the runtime end the program quietly when a write fails.
+  // Any other way of printing lets the runtime end the program quietly when a write fails. The two
+  // functions of cli would only print help, which they're never asked to.
   claim never uses Stdout except [io.write_stdout, cli.read, cli.report]
 
-  command = cli.read<Command>("noise") catch e { return cli.report(e) }
-  if command is not :encode(_, _) { return run(command) }
+  command = cli.read<Command>("noise", prints_help: false) catch e {
+    return end(explain_usage(e), none)
+  }
+
+  if command is not :encode(_, _) { return end(run(command), none) }
 
   // A signal only ends the encoder's input, so that it still sends what it was holding back.
   (exit_code, received) = sockets.until_signal([:term, :int], stop_grace, () => run(command))
-  if received is some(signal) and exit_code != exit_lost_output { Signals.exit_with_signal(signal) }
+  end(exit_code, received)
+}
+
+// Has the program end by the signal that a shell would expect, unless its output was lost.
+fn end(exit_code: u8, received: unix.SignalKind?) -> u8 {
+  if received is some(signal) and exit_code != exit_lost_output {
+    Signals.exit_with_signal(signal)
+  } else if exit_code == exit_closed_pipe {
+    Signals.exit_with_signal(:pipe)
+  }
+
   exit_code
 }

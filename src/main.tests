@@ -1272,3 +1272,11 @@ test "a bad line in a file of readings leaves a gap" with scenarios {
     ])
   })
 }
+
+test "help goes to standard output" with scenarios {
+  with_tool(() => {
+    helped = run_command(each("--help", "encode --help", "assess -h"))
+    expect helped.exit_code == 0 and helped.stderr == ""
+    expect helped.stdout.starts_with("usage: noise ") and helped.stdout.ends_with("\n")
+  })
+}

@@ -7,6 +7,7 @@ import ./calendar { Calendar }
 import ./decoder { Cause, Estimate, Period, Span }
 import ./events { Event }
 import ./message { Message }
+import ./output { LostOutput, Output }
 import ./units { Second, decibels_text, time_text }
 
 pub data SeriesRow { time: Second, estimate: Estimate? }
@@ -95,32 +96,40 @@ pub spec fn is_row_of(span: Span, row: SeriesRow) -> Bool {
 }
 
 pub fn print_series(spans: [Span]) {
-  claim io.printed() == series_table(series_rows(spans))
+  claim output.is_loss_passed_on(fails, fails LostOutput { reason: :closed })
+  claim if succeeds { io.printed() == series_table(series_rows(spans)) }
 
-  Console.print("time,level,low,high")
+  var out = Output()
+  out.print("time,level,low,high")
   for at, span in spans {
-    invariant io.printed() == series_table(series_rows(spans[..at]))
+    invariant out.printed() == series_table(series_rows(spans[..at]))
 
     last = if span.known is :unobserved(_) { span.period.first } else { span.period.last }
     for time in span.period.first..last + 1 {
-      invariant io.printed() == series_table(series_rows(spans[..at]) + rows_up_to(span, time - 1))
+      invariant out.printed() == series_table(series_rows(spans[..at]) + rows_up_to(span, time - 1))
 
-      Console.print(SeriesRow { time, estimate: span.estimate(time) }.to_line())
+      out.print(SeriesRow { time, estimate: span.estimate(time) }.to_line())
     }
   }
+
+  out.flush()
 }
 
 pub fn print_unobserved(spans: [Span]) {
-  claim io.printed() == unobserved_table(unobserved_rows(spans))
+  claim output.is_loss_passed_on(fails, fails LostOutput { reason: :closed })
+  claim if succeeds { io.printed() == unobserved_table(unobserved_rows(spans)) }
 
-  Console.print("first,last,seconds,cause")
+  var out = Output()
+  out.print("first,last,seconds,cause")
   for at, span in spans {
-    invariant io.printed() == unobserved_table(unobserved_rows(spans[..at]))
+    invariant out.printed() == unobserved_table(unobserved_rows(spans[..at]))
 
     if span.known is :unobserved(cause) {
-      Console.print(UnobservedRow { period: span.period, cause }.to_line())
+      out.print(UnobservedRow { period: span.period, cause }.to_line())
     }
   }
+
+  out.flush()
 }
 
 fn SeriesRow.to_line(self) -> Text {
@@ -165,34 +174,50 @@ pub fn print_levels(
 ) -> ProofOnly<List<Row>> {
   proved require decoder.are_unbroken(spans) and events.are_in_order(found)
 
-  claim io.printed() == levels_table(result, rules.calendar)
-  claim divide(result, whole.first, whole.last)
-  claim every row in result { assessment.is_right(row, spans, found, rules) }
-
-  // What `row_at` claims of its figures holds for these rows too.
-  claim every row in result {
-    row == assessment.row_at(max(row.stretch.first, whole.first), spans, found, rules)
+  claim output.is_loss_passed_on(fails, fails LostOutput { reason: :closed })
+  claim if succeeds { io.printed() == levels_table(result, rules.calendar) }
+  claim if succeeds { divide(result, whole.first, whole.last) }
+  claim if succeeds {
+    every row in result { assessment.is_right(row, spans, found, rules) }
   }
 
-  Console.print(levels_heading)
+  // What `row_at` claims of its figures holds for these rows too.
+  claim if succeeds {
+    every row in result {
+      row == assessment.row_at(max(row.stretch.first, whole.first), spans, found, rules)
+    }
+  }
+
+  var out = Output()
+  out.print(levels_heading)
   var time = Int(whole.first), rows: ProofOnly<List<Row>> = proof_only([])
   while time <= whole.last {
     invariant time == if rows.last() is some(row) { row.stretch.last + 1 } else { whole.first }
+    invariant out.printed() == levels_table(rows, rules.calendar)
 
     row = assessment.row_at(time, spans, found, rules)
-    Console.print(levels_line(row, rules.calendar))
+    out.print(levels_line(row, rules.calendar))
     rows = proof_only(rows + [row])
     time = row.stretch.last + 1
   }
 
+  out.flush()
   rows
 }
 
 pub fn print_events(found: [Event], clocks: Calendar) {
-  claim io.printed() == events_table(found, clocks)
+  claim output.is_loss_passed_on(fails, fails LostOutput { reason: :closed })
+  claim if succeeds { io.printed() == events_table(found, clocks) }
 
-  Console.print(events_heading)
-  for event in found { Console.print(event_line(event, clocks)) }
+  var out = Output()
+  out.print(events_heading)
+  for at, event in found {
+    invariant out.printed() == events_table(found[..at], clocks)
+
+    out.print(event_line(event, clocks))
+  }
+
+  out.flush()
 }
 
 fn levels_line(row: Row, clocks: Calendar) -> Text {

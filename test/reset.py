@@ -108,6 +108,20 @@ for command, text in [("encode", b"".join(LOUD)), ("decode", MESSAGES), ("assess
         assert (done.returncode, done.stderr) == (usual.returncode, usual.stderr), done
         assert connection.receive() == right
 
+# A bad line is still reported if it's the messages before it that can't be written.
+connection = Connection()
+connection.reset()
+usual = run("encode", QUIET + b"junk\n", subprocess.PIPE)
+done = run("encode", QUIET + b"junk\n", connection.output)
+assert_lost(done.returncode, done.stderr, usual.stderr)
+
+# Complaints keep their places among the messages, if both go to one connection.
+connection = Connection()
+streams = dict.fromkeys(["stdout", "stderr"], connection.output)
+subprocess.run([PROGRAM, "encode"], input=b"".join([*LOUD[:2], b"junk\n", *LOUD[2:]]), **streams)
+connection.output.close()
+assert connection.receive() == MESSAGES[:115] + usual.stderr + MESSAGES[115:]
+
 
 def reset_connection():
     connection = Connection()
@@ -230,3 +244,17 @@ for command in ["decode log", "assess log"]:
         connection.receive(1)
         process.terminate()
         assert (process.wait(4), process.stderr.read()) == (-signal.SIGTERM, b"")
+
+# A stopped encoder may be waiting for its receiver when the reset comes. A Unix socket is reset by
+# closing it with data unread, and unlike TCP it stays full until then.
+output, receiver = socket.socketpair()
+with contextlib.suppress(BlockingIOError):
+    while True:
+        output.send(MESSAGES, socket.MSG_DONTWAIT)
+with started("encode", output) as process:
+    process.stdin.write(b"junk\n" + QUIET)
+    assert b"line 1" in process.stderr.readline()
+    process.terminate()
+    time.sleep(0.5)
+    receiver.close()
+    assert_lost(process.wait(30), process.stderr.read())
