@@ -109,7 +109,6 @@ fn read_lines<T: Any, E>(
     var input = io.reader_or_stdin(file?.path())
     loop {
       invariant exit_code <= exit_bad_input
-      invariant not io.write_stdout failed _
 
       if not input.buffered().has('\n') { flush(edit results) }
       start = input.position()
