@@ -182,7 +182,9 @@ An event is an unbroken run of observed seconds whose low bounds are above `--ab
 
 ## Exit codes, time and memory
 
-The commands exit with 1 if they reported a bad line or a conflict and went on, and with 2 for a wrong option, unreadable input or an empty period. If their output can't be written, they say so and exit with 101, whatever else they reported, and even after a stop signal. `encode` does that at the first write that fails, without waiting for more input. A closed pipe, as with `| head`, ends a command quietly, by SIGPIPE.
+The commands exit with 1 if they reported a bad line or a conflict and went on, and with 2 for a wrong option, unreadable input or an empty period. If their output can't be written, they say so and exit with 101, whatever else they reported, and even after a stop signal. `encode` does that at the first write that fails, without waiting for more input.
+
+Only a closed pipe, as with `| head`, ends a command quietly, by SIGPIPE. **A connection that's reset gives 101, and so does a socket that its reader closed in the ordinary way.** That includes the sockets that some programs, such as ksh93 and Node, use in place of pipes. A write counts as done once the system has taken it, so a broken connection only shows at a later write, and not at all after the last one.
 
 The encoder's memory doesn't grow with the readings, and it takes about 6 seconds for a year of them. The decoder holds every message, at about 250 bytes each. So does `assess`, which takes about a second for a year's log of a million messages. Its time grows with the observed seconds and the rows, and its memory with neither. A misdated message can call for 10,000 years of rows, which take about a minute by the hour.
 
@@ -191,7 +193,7 @@ The encoder's memory doesn't grow with the readings, and it takes about 6 second
 These hold for all readings and settings, and src/promise.stet states the main ones. They have three limits:
 
 - **Reading and writing text is only tested.** The proofs start once a line has been read, and stop where a message or a row is turned into text.
-- **"Sent" and "printed" don't mean that the output was written.** The rules under "Lost output" say what happens if it wasn't.
+- **"Sent" and "printed" only hold while the output can be written.** The rules under "Lost output" say what happens if it can't.
 - **What's said about the real readings doesn't cover an older encoder's messages** (`line:2`). If a restart repeats a second and a message for it is lost, those can show a wrong level, or an event that didn't happen.
 
 **Encoding**
@@ -234,7 +236,8 @@ These hold for all readings and settings, and src/promise.stet states the main o
 
 **Lost output,** given that Stet's runtime reports each write that fails:
 - `noise encode` only asks for more input once all of its messages so far have been written.
-- Each command checks its output after the last thing that it prints. If a write failed, and not for a closed pipe, it complains and returns 101, whatever else it reported. That a stop signal doesn't take the place of that code is only tested.
+- Unless a write fails, each command has written all of its messages or tables by the time that it returns.
+- If a write fails, the command complains and returns 101, whatever else it reported. The only exception is where the output was found to be a pipe, and the write failed because that was closed. That no signal takes the place of that code is only tested, and so is `--help`.
 
 No index, sum or range check in this program's own code can fail, apart from the counts of input lines and of a row's observed seconds. That each Leq is a finite number is checked on every call.
 
@@ -245,7 +248,7 @@ No index, sum or range check in this program's own code can fail, apart from the
 - Looking up a zone's offsets, and writing local times.
 - That input with no heartbeat control gives the same messages as it did before there were such controls.
 - That every line of input is passed on, and that `noise encode` treats them all as one run.
-- Error messages and exit codes, including those for a misdated reading and for conflicts. That a closed pipe ends a command quietly.
+- Error messages and exit codes, including those for a misdated reading and for conflicts. That a closed pipe ends a command quietly, and that a real connection's reset shows as a failed write.
 - That the built program prints each message just once, and without waiting for more input.
 - That a stopped encoder sends what it would at the end of its input, leaves no half message, and ends by the signal in time.
 - That every whole message in a line is found, in time that's in proportion to the line's length.
