@@ -7,22 +7,17 @@ None.
 1. With no losses, every second that was measured, and that messages don't dispute, is reconstructed within the tolerance then in force, in whole tenths of a decibel. If a run is cut off, that holds as far as its last message.
 2. A reading above the event threshold is sent exactly, as soon as it's taken, and the series shows no loud event that didn't happen.
 3. No line is drawn across a missing message. Whatever is lost, repeated or reordered, the bounds that are shown hold a reading that was taken at that second.
-4. Every second of a report is either in the series or in an unobserved period, and never in both.
-5. A monitor that's measuring never stays quiet for longer than the heartbeat in force, or than the one that its last message gave, so steady noise never looks like silence. A reading that waits only counts once it's taken.
+4. Each second of the report period is either in the series or in an unobserved period, and never in both. It's in just one row of `assess`, and is observed there just when `decode` gives it a level.
+5. A monitor that's measuring never stays quiet for longer than the heartbeat in force, or than the one that its last message gave, even if a longer one has begun since. So steady noise never looks like silence. A reading that waits only counts once it's taken.
 6. No message is wasted: each one is needed by the line, a loud reading, a sign of life, a change of tolerance, or the start or end of a run of readings.
 7. Readings in order are all taken. One stray reading among them, dated more than a minute ahead of both its neighbors, changes no message. That has one limit. A stray confirms a reading that's waiting, so a control of either kind for the waiting second is late if it only comes after the stray. Without the stray, it would have counted for that reading.
 8. No log is refused for what its messages say. A second is `conflict` just when messages dispute it, so never if no restart repeats a second or turns the clock back.
 9. The Leq of the readings really taken at a row's observed seconds is from `low` to `high`, to a millionth of a decibel.
 10. Whatever is lost, a stretch that kept its limit is never `over`, and no event is listed that didn't happen.
-11. Each second of the report period is in just one row of `assess`, and is observed just when `decode` gives it a level.
-12. Each message gives the heartbeat in force at its reading.
-13. A heartbeat control never changes the tolerance that a reading gets, nor a tolerance control its heartbeat.
-14. Input with no heartbeat control gives the same messages as it did before there were such controls.
-15. A longer heartbeat never puts off a sign of life that the last message has promised, since `decode` would call the monitor `silent`. That one early message gives the longer heartbeat, and the wait is longer from then on.
-16. `encode` never runs on without sending. Once a write has failed, it asks for no more input.
-17. If a write fails, the command says so and exits with 101, whatever else it reported. A reset connection is no exception. Only a pipe that its reader closed ends it quietly instead.
-18. While its output can be written, an encoder that's stopped by SIGTERM or Ctrl-C sends the same messages as one whose input ended after the last whole line that it handled.
-19. What stands beside a whole message in a line never costs that message, and a damaged one is never used.
+11. Each message gives the heartbeat in force at its reading. A heartbeat control never changes the tolerance that a reading gets, nor a tolerance control its heartbeat.
+12. If a write fails, the command says so and exits with 101, whatever else it reported. Only a pipe that its reader closed ends it quietly instead, and a reset connection doesn't. Either way, `encode` asks for no more input, so it never runs on without sending.
+13. While its output can be written, an encoder that's stopped by SIGTERM or Ctrl-C sends the same messages as one whose input ended after the last whole line that it handled.
+14. What stands beside a whole message in a line never costs that message, and a damaged one is never used.
 
 ## Other rules
 - Times are whole seconds. Only the tables of `assess` give them in local time, and all else is in UTC, including its complaints. A reading in a leap second is reported and skipped, even if it's loud, since the series has no row for it. In a control or an option, a leap second means the second after it.

@@ -246,7 +246,6 @@ No index, sum or range check in this program's own code can fail, apart from the
 - Reading and writing text: the options, splitting the input into lines, readings, controls, messages, checksums, and the text of each row. That includes skipping a reading that's cut short or is in a leap second.
 - The energy of a level, and the mean, logarithm and rounding of Leq, which use floats. So it's only tested that the real Leq is from `low` to `high`, and that a stretch that kept its limit is never `over`.
 - Looking up a zone's offsets, and writing local times.
-- That input with no heartbeat control gives the same messages as it did before there were such controls.
 - That every line of input is passed on, and that `noise encode` treats them all as one run.
 - Error messages and exit codes, including those for a misdated reading and for conflicts. That a closed pipe ends a command quietly, and that a real connection's reset shows as a failed write.
 - That the built program prints each message just once, and without waiting for more input.
