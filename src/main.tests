@@ -1280,3 +1280,165 @@ test "help goes to standard output" with scenarios {
     expect helped.stdout.starts_with("usage: noise ") and helped.stdout.ends_with("\n")
   })
 }
+
+test "a reading is loud from just above --threshold, whatever the tolerance" with scenarios {
+  input = rows([
+    "00:00Z,69.0", "00:01Z,69.5", "00:02Z,70.0", "00:03Z,71.5", "00:04Z,72.0", "00:05Z,70.0",
+    "00:06Z,69.0",
+  ])
+  stdout = rows([
+    "00:00Z,69.0,start,first,2.0,300,4a6b2798",
+    "00:02Z,70.0,turn,line:2:69.0,2.0,300,f44fa3ab",
+    "00:03Z,71.5,loud,line:1:70.0,2.0,300,b0f45f2f",
+    "00:04Z,72.0,loud,line:1:71.5,2.0,300,4c2fe05b",
+    "00:05Z,70.0,turn,line:1:72.0,2.0,300,883f5fce",
+    "00:06Z,69.0,end,line:1:70.0,2.0,300,a928df2f",
+  ])
+  command = "encode --threshold 70.0 --tolerance 2.0"
+  with_tool(() => {
+    expect run_command(command, input: input) == CommandResult { stdout }
+  })
+}
+
+test "a late control still holds after one that's too loose is refused" with scenarios {
+  input = rows([
+    "00:00Z,60.0", "00:01Z,60.4", "00:02Z,60.0", "00:01Z,tolerance,0.2", "00:04Z,tolerance,1.1",
+    "00:03Z,60.4", "00:04Z,60.0", "00:05Z,60.4",
+  ])
+  stdout = rows([
+    "00:00Z,60.0,start,first,1.0,300,e04994f7",
+    "00:02Z,60.0,control,line:2:60.0,1.0,300,8578511c",
+    "00:03Z,60.4,turn,line:1:60.0,0.2,300,a675b0ec",
+    "00:04Z,60.0,turn,line:1:60.4,0.2,300,699865ab",
+    "00:05Z,60.4,end,line:1:60.0,0.2,300,9b496f4a",
+  ])
+  stderr = """
+    noise: line 4: the control came too late for readings up to 2027-01-07T22:00:02Z
+    noise: line 5: a control can't loosen the tolerance past 1.0
+
+    """
+  with_tool(() => {
+    expect run_command("encode", input: input) == CommandResult { exit_code: 1, stdout, stderr }
+  })
+}
+
+test "an untidy file loses just its leap second and its cut last line" with scenarios {
+  input = [
+    "\u{feff}time,level",
+    "2016-12-31T23:59:58Z,60",
+    "",
+    " 2017-01-01T00:59:59+01:00 , 60.2 ",
+    "2016-12-31T23:59:60Z,99.0",
+    "2017-01-01T00:00:00Z,60.4",
+    "2017-01-01T00:00:01Z,8",
+  ].join("\r\n")
+  stdout = """
+    2016-12-31T23:59:58Z,60.0,start,first,1.0,300,a546b4b8
+    2017-01-01T00:00:00Z,60.4,end,line:2:60.0,1.0,300,fae4f095
+
+    """
+  stderr = """
+    noise: line 5: the series has no place for a leap second
+    noise: line 7: the line has no ending, so its level may be cut short
+
+    """
+  with_tool(() => {
+    expect run_command("encode", input: input) == CommandResult { exit_code: 1, stdout, stderr }
+  })
+}
+
+test "an older encoder's line is drawn, and each unobserved period breaks the series"
+    with scenarios {
+  input = rows([
+    "00:02Z,60.0,start,first,1.0,10,b46bb0f1",
+    "00:04Z,60.1,end,line:2,1.0,10,a8ae9741",
+    "00:08Z,62.0,start,gap:4,1.0,10,a4671504",
+  ])
+  stdout = """
+    time,level,low,high
+    2027-01-07T22:00:00Z,,,
+    2027-01-07T22:00:02Z,60.0,60.0,60.0
+    2027-01-07T22:00:03Z,60.1,59.1,61.1
+    2027-01-07T22:00:04Z,60.1,60.1,60.1
+    2027-01-07T22:00:05Z,,,
+    2027-01-07T22:00:08Z,62.0,62.0,62.0
+    2027-01-07T22:00:09Z,,,
+
+    first,last,seconds,cause
+    2027-01-07T22:00:00Z,2027-01-07T22:00:01Z,2,unheard
+    2027-01-07T22:00:05Z,2027-01-07T22:00:07Z,3,unmeasured
+    2027-01-07T22:00:09Z,2027-01-07T22:00:17Z,9,pending
+
+    """
+  command = "decode --from 2027-01-07T22:00:00Z --until 2027-01-07T22:00:17Z"
+  with_tool(() => {
+    expect run_command(command, input: input) == CommandResult { stdout }
+  })
+}
+
+test "an older encoder's line is lost if it starts at a second with two levels" with scenarios {
+  input = rows([
+    "00:00Z,99.0,start,first,1.0,300,989636cc",
+    "00:00Z,50.0,start,first,1.0,300,b8573ddf",
+    "00:03Z,50.0,end,line:3,1.0,300,2a16b9c0",
+  ])
+  stdout = """
+    time,level,low,high
+    2027-01-07T22:00:00Z,,,
+    2027-01-07T22:00:01Z,,,
+    2027-01-07T22:00:03Z,50.0,50.0,50.0
+
+    first,last,seconds,cause
+    2027-01-07T22:00:00Z,2027-01-07T22:00:00Z,1,conflict
+    2027-01-07T22:00:01Z,2027-01-07T22:00:02Z,2,lost
+
+    """
+  with_tool(() => {
+    expect run_command("decode", input: input)
+      == CommandResult { exit_code: 1, stdout, stderr: conflict("00:00Z", "00:00Z") }
+  })
+}
+
+test "a change of offset in the middle of an hour ends its row" with scenarios {
+  input = """
+    2027-04-03T13:15:00Z,50.0,start,first,0.5,1800,a017e970
+    2027-04-03T13:45:00Z,50.0,heartbeat,line:1800:50.0,0.5,1800,ec35aaf2
+    2027-04-03T14:14:59Z,50.0,end,line:1799:50.0,0.5,1800,4d723f7d
+
+    """
+  stdout = """
+    first,last,period,seconds,observed,leq,low,high,least,events,verdict
+    2027-04-04T03:00:00+13:45,2027-04-04T03:44:59+13:45,night,2700,2700,50.0,49.5,50.5,49.5,0,within
+    2027-04-04T02:45:00+12:45,2027-04-04T02:59:59+12:45,night,900,900,50.0,49.5,50.5,49.5,0,within
+
+    """
+  command = "assess --zone Pacific/Chatham --by hour --night-limit 50.5 --only levels"
+  with_tool(() => {
+    expect run_command(command, input: input) == CommandResult { stdout }
+  })
+}
+
+test "the last night that can be written stops at the end of the year 9999" with scenarios {
+  input = "9999-12-31T23:59:59Z,60.0,start,first,1.0,300,c526665c\n"
+  stdout = """
+    first,last,period,seconds,observed,leq,low,high,least,events,verdict
+    9999-12-31T23:00:00+00:00,9999-12-31T23:59:59+00:00,night,3600,1,60.0,60.0,60.0,24.4,0,
+
+    """
+  with_tool(() => {
+    expect run_command("assess --only levels", input: input) == CommandResult { stdout }
+  })
+}
+
+test "assess refuses a period that starts after the last message" with scenarios {
+  input = rows([
+    "00:00Z,50.0,start,first,1.0,300,b8573ddf",
+    "00:03Z,50.0,end,line:3:50.0,1.0,300,0e3d1ef9",
+  ])
+  stderr =
+    "noise: there's no period to report on. Give --from, and an --until that isn't before it\n"
+  with_tool(() => {
+    expect run_command("assess --from 2027-01-07T22:00:04Z", input: input)
+      == CommandResult { exit_code: 2, stderr }
+  })
+}
