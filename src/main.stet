@@ -1,16 +1,14 @@
-// The command line, the input and the exit code. Only output and report use a port too.
+// The command line, the input and the three commands.
 must only panic explicitly
 
 import cli
 import io
-import sockets
-import system
 import tasks
 import tzdata
-import unix
 import ./assessment { Rules }
 import ./calendar { Calendar, Division }
 import ./decoder
+import ./ending { Ending, Status, complain }
 import ./events
 import ./message { Message }
 import ./monitor { Monitor, Settings }
@@ -81,20 +79,11 @@ type ZoneOption = Text
 type HeartbeatOption = Duration
   where message.to_heartbeat(it) is not none, "has to be whole seconds, from 1s to 10,000 years"
 
-const exit_bad_input = 1
-const exit_cannot_run = 2
-const exit_lost_output = 101
-const exit_closed_pipe = unix.SignalKind.pipe.exit_code()
-
-// How long a stopped encoder may wait for its output. The runtime waits up to 5 s for a standard
-// error that's blocked, so any less could let a complaint cost the last messages.
-const stop_grace = 5.2s
-
 const byte_order_mark = "\u{feff}"
 
 // Passes on each line that isn't blank, and whether it has a line ending. `handle` returns what's
 // wrong with it, if anything. That's reported and the rest are still read, since one bad line
-// mustn't take a monitor off the air. Returns the exit code.
+// mustn't take a monitor off the air.
 //
 // `flush` sends what `handle` has put in `results`. It's called whenever the next line has yet to
 // be read, and before a complaint, so that the two stay in order if they go to the same place.
@@ -103,12 +92,12 @@ fn read_lines<T: Any, E>(
   edit results: T,
   flush: fn(edit T) fails E,
   handle: fn([u8], Bool, edit T) -> Text? fails E,
-) -> u8 {
-  var line_number = 0, exit_code: u8 = 0
+) -> Status {
+  var line_number = 0, status = Status.ok
   {
     var input = io.reader_or_stdin(file?.path())
     loop {
-      invariant exit_code <= exit_bad_input
+      invariant status is :ok | :bad_input
 
       if not input.buffered().has('\n') { flush(edit results) }
       start = input.position()
@@ -120,19 +109,19 @@ fn read_lines<T: Any, E>(
       if not line.is_empty() and handle(line, has_ending, edit results) is some(problem) {
         complaint = "line {line_number}: {problem}"
         flush(edit results) catch lost {
-          _ = complain(exit_bad_input, complaint)  // Lost output doesn't hide the bad line.
+          _ = complain(:bad_input, complaint)  // Lost output doesn't hide the bad line.
           fail lost
         }
 
-        exit_code = complain(exit_bad_input, complaint)
+        status = complain(:bad_input, complaint)
       }
     }
   } catch io.Error(e) {
     // A stop signal cancels the read, which leaves out any line that has only partly arrived.
-    if e.reason is not :canceled { return complain(exit_cannot_run, "{e}") }
+    if e.reason is not :canceled { return complain(:cannot_run, "{e}") }
   }
 
-  exit_code
+  status
 }
 
 // Whether a stop signal has come before this line. A signal is only noticed at a wait.
@@ -143,16 +132,6 @@ fn is_stopped(line_number: Int, has_ending: Bool) -> Bool {
   // With a backlog, reads hardly wait, and a slow output couldn't take all of it in time. Looking
   // at every line would slow the commands down.
   line_number % 128 == 0 and not tasks.yield_now()
-}
-
-fn complain(exit_code: u8, problem: Str) -> u8 {
-  io.report(exit_code, "noise: {system.unquoted_line(problem)}")
-}
-
-// Returns the exit code. A reader that has closed its pipe wanted no more, so that's no complaint.
-fn report_loss(lost: LostOutput) -> u8 {
-  if lost.is_closed_pipe() { return exit_closed_pipe }
-  complain(exit_lost_output, "the output couldn't be written: {lost.reason}")
 }
 
 spec fn lines_of(messages: [Message]) -> [u8] {
@@ -170,7 +149,7 @@ fn transmit(messages: [Message], edit out: Output) {
   }
 }
 
-fn encode(file: cli.File?, options: Encode) -> u8 {
+fn encode(file: cli.File?, options: Encode) -> Status {
   claim output.is_loss_passed_on(fails, fails LostOutput { reason: :closed })
   claim before Monitor.read_line(station, _, _) { follows_options(station, options) }
 
@@ -208,7 +187,7 @@ fn encode(file: cli.File?, options: Encode) -> u8 {
   }
 
   var station = Monitor(settings), out = Output()
-  exit_code = read_lines(file, edit out, Output.flush, (line, has_ending, edit sent) => {
+  status = read_lines(file, edit out, Output.flush, (line, has_ending, edit sent) => {
     outcome = station.read_line(line, has_ending) catch problem { return problem.explain() }
     transmit(outcome.messages, edit sent)
     outcome.misdated.map(time => monitor.Problem.misdated(time).explain())
@@ -216,7 +195,7 @@ fn encode(file: cli.File?, options: Encode) -> u8 {
 
   transmit(station.finish(), edit out)
   out.flush()
-  exit_code
+  status
 }
 
 spec fn follows_options(station: Monitor, options: Encode) -> Bool {
@@ -235,16 +214,16 @@ spec fn tables_of(spans: [decoder.Span], only: DecodeTable?) -> [u8] {
   }
 }
 
-fn decode(file: cli.File?, options: Decode) -> u8 {
+fn decode(file: cli.File?, options: Decode) -> Status {
   claim output.is_loss_passed_on(fails, fails LostOutput { reason: :closed })
-  claim if succeeds and result == exit_cannot_run {
+  claim if succeeds and result == :cannot_run {
     io.write_stdout never called
   } else if succeeds {
     any decoder.decode(_, _) returned spans { io.printed() == tables_of(spans, options.only) }
   }
 
   // It only refuses for unreadable input or an empty period.
-  claim if succeeds and result == exit_cannot_run {
+  claim if succeeds and result == :cannot_run {
     io.reader_or_stdin failed _ or io.Reader.read_until failed _ or decoder.period_of returned none
   }
 
@@ -255,18 +234,18 @@ fn decode(file: cli.File?, options: Decode) -> u8 {
   // It decodes all of the messages that it could read, and no others.
   claim before decoder.decode(received, _) { message.are_all_parsed(received) }
 
-  log = decode_log(file, options.from, options.until) else return exit_cannot_run
+  log = decode_log(file, options.from, options.until) else return :cannot_run
   if options.only != :unobserved { report.print_series(log.spans) }
   if options.only is none { output.write("\n") }
   if options.only != :series { report.print_unobserved(log.spans) }
-  log.exit_code
+  log.status
 }
 
-fn assess(file: cli.File?, options: Assess) -> u8 {
+fn assess(file: cli.File?, options: Assess) -> Status {
   claim output.is_loss_passed_on(fails, fails LostOutput { reason: :closed })
 
   // It reads the log just as `decode` does.
-  claim if succeeds and result == exit_cannot_run {
+  claim if succeeds and result == :cannot_run {
     io.reader_or_stdin failed _ or io.Reader.read_until failed _ or decoder.period_of returned none
   }
 
@@ -286,7 +265,7 @@ fn assess(file: cli.File?, options: Assess) -> u8 {
       and are_rules_of(rules, options)
   }
 
-  claim if succeeds and result == exit_cannot_run {
+  claim if succeeds and result == :cannot_run {
     io.write_stdout never called
   } else if succeeds {
     any Assess.rules(_) returned rules {
@@ -295,11 +274,11 @@ fn assess(file: cli.File?, options: Assess) -> u8 {
     }
   }
 
-  log = decode_log(file, options.from, options.until) else return exit_cannot_run
+  log = decode_log(file, options.from, options.until) else return :cannot_run
   rules = options.rules()
   found = events.find(log.spans, options.above.units)
   print_assessment(log, found, rules, options.only)
-  log.exit_code
+  log.status
 }
 
 fn print_assessment(log: DecodedLog, found: [events.Event], rules: Rules, only: AssessTable?) {
@@ -345,38 +324,37 @@ fn Assess.rules(self) -> Rules {
   }
 }
 
-data DecodedLog { whole: decoder.Period, spans: List<decoder.Span>, exit_code: u8 }
+data DecodedLog { whole: decoder.Period, spans: List<decoder.Span>, status: Status }
 
 // Reads a log, and reports what's wrong with it. Returns none if no report can be made.
 fn decode_log(file: cli.File?, from: TimeOption?, until: TimeOption?) -> DecodedLog? {
   claim if result is some(log) {
-    log.exit_code != exit_cannot_run
+    log.status != :cannot_run
   } else {
     io.reader_or_stdin failed _ or io.Reader.read_until failed _ or decoder.period_of returned none
   }
 
   // A message needs no line ending, since its checksum shows whether it's whole.
   var messages = List<Message>()
-  exit_code = read_lines(
+  status = read_lines(
     file,
     edit messages,
     (edit _) => {},
     (line, _, edit found) => add_messages(line, edit found),
   )
-  if exit_code == exit_cannot_run { return none }
+  if status == :cannot_run { return none }
 
   // Empty tables would look as if nothing had been missed.
   whole = decoder.period_of(messages, from?.seconds(), until?.seconds()) else {
     _ = complain(
-      exit_cannot_run,
+      :cannot_run,
       "there's no period to report on. Give --from, and an --until that isn't before it",
     )
     return none
   }
 
   spans = decoder.decode(messages, whole)
-  conflicts_code = report_conflicts(spans)
-  DecodedLog { whole, spans, exit_code: max(exit_code, conflicts_code) }
+  DecodedLog { whole, spans, status: ending.worse(status, report_conflicts(spans)) }
 }
 
 // Adds the messages in one line of a log, and returns what's wrong with the line, if anything.
@@ -399,43 +377,34 @@ fn add_messages(line: [u8], edit messages: List<Message>) -> Text? {
   "the line isn't just one message, and only {count} could be used"
 }
 
-// Names two messages for each period of conflict, and returns the exit code.
-fn report_conflicts(spans: [decoder.Span]) -> u8 {
+// Names two messages for each period of conflict.
+fn report_conflicts(spans: [decoder.Span]) -> Status {
   claim result
-    == if spans.any(span => span.known is :unobserved(:conflict(_))) { exit_bad_input } else { 0 }
+    == if spans.any(span => span.known is :unobserved(:conflict(_))) {
+      Status.bad_input
+    } else {
+      Status.ok
+    }
 
-  var exit_code: u8 = 0
+  var status = Status.ok
   for span in spans {
     :unobserved(:conflict(conflict)) = span.known else continue
     times = "{units.time_text(conflict.earlier)} and {units.time_text(conflict.later)}"
-    exit_code = complain(exit_bad_input, "the messages for {times} conflict")
+    status = complain(:bad_input, "the messages for {times} conflict")
   }
 
-  exit_code
-}
-
-fn run(command: Command) -> u8 {
-  claim is_loss_reported(result)
-
-  {
-    match command {
-      :encode(file, options) => encode(file, options)
-      :decode(file, options) => decode(file, options)
-      :assess(file, options) => assess(file, options)
-    }
-  } catch lost {
-    report_loss(lost)
-  }
+  status
 }
 
 // Prints the help that was asked for, or reports what's wrong with the command line.
-fn explain_usage(problem: cli.Error) -> u8 {
-  if problem.reason is not :help { return cli.report(problem) }
-  output.write(problem.help.map(line => "{line}\n").join("")) catch lost {
-    return report_loss(lost)
+fn explain_usage(problem: cli.Error) -> Status {
+  if problem.reason is :help {
+    output.write(problem.help.map(line => "{line}\n").join(""))
+    :ok
+  } else {
+    _ = cli.report(problem)
+    :cannot_run
   }
-
-  0
 }
 
 // Whether any write that failed got a complaint and 101, unless it met a pipe that was closed.
@@ -454,24 +423,15 @@ fn main() -> u8 {
   // functions of cli would only print help, which they're never asked to.
   claim never uses Stdout except [io.write_stdout, cli.read, cli.report]
 
-  command = cli.read<Command>("noise", prints_help: false) catch e {
-    return end(explain_usage(e), none)
+  command = cli.read<Command>("noise", prints_help: false) catch problem {
+    return Ending.after(() => explain_usage(problem)).carry_out()
   }
 
-  if command is not :encode(_, _) { return end(run(command), none) }
-
-  // A signal only ends the encoder's input, so that it still sends what it was holding back.
-  (exit_code, received) = sockets.until_signal([:term, :int], stop_grace, () => run(command))
-  end(exit_code, received)
-}
-
-// Has the program end by the signal that a shell would expect, unless its output was lost.
-fn end(exit_code: u8, received: unix.SignalKind?) -> u8 {
-  if received is some(signal) and exit_code != exit_lost_output {
-    Signals.exit_with_signal(signal)
-  } else if exit_code == exit_closed_pipe {
-    Signals.exit_with_signal(:pipe)
+  end = match command {
+    :encode(file, options) => Ending.after_stoppable(() => encode(file, options))
+    :decode(file, options) => Ending.after(() => decode(file, options))
+    :assess(file, options) => Ending.after(() => assess(file, options))
   }
 
-  exit_code
+  end.carry_out()
 }

@@ -1,6 +1,7 @@
 // These tests run the real main on a simulated machine.
 import sim
 import tasks
+import unix
 import server/scenarios { CommandResult, run_command, start_command, write_file }
 import ./line { Point }
 import ./schedule { Control }
