@@ -10,8 +10,9 @@ import ./calendar { Calendar, Division }
 import ./decoder
 import ./ending { Ending, Status, complain }
 import ./events
+import ./input { Line, Lines }
 import ./message { Message }
-import ./monitor { Monitor, Settings }
+import ./monitor { Monitor, Problem, Settings }
 import ./output { LostOutput, Output }
 import ./report
 import ./units { Decibels }
@@ -79,60 +80,9 @@ type ZoneOption = Text
 type HeartbeatOption = Duration
   where message.to_heartbeat(it) is not none, "has to be whole seconds, from 1s to 10,000 years"
 
-const byte_order_mark = "\u{feff}"
-
-// Passes on each line that isn't blank, and whether it has a line ending. `handle` returns what's
-// wrong with it, if anything. That's reported and the rest are still read, since one bad line
-// mustn't take a monitor off the air.
-//
-// `flush` sends what `handle` has put in `results`. It's called whenever the next line has yet to
-// be read, and before a complaint, so that the two stay in order if they go to the same place.
-fn read_lines<T: Any, E>(
-  file: cli.File?,
-  edit results: T,
-  flush: fn(edit T) fails E,
-  handle: fn([u8], Bool, edit T) -> Text? fails E,
-) -> Status {
-  var line_number = 0, status = Status.ok
-  {
-    var input = io.reader_or_stdin(file?.path())
-    loop {
-      invariant status is :ok | :bad_input
-
-      if not input.buffered().has('\n') { flush(edit results) }
-      start = input.position()
-      bytes = input.read_until('\n') else break
-      has_ending = input.position() - start > bytes.size
-      line_number += 1
-      if is_stopped(line_number, has_ending) { break }
-      line = (bytes.strip_prefix(byte_order_mark) else bytes[..]).trim()
-      if not line.is_empty() and handle(line, has_ending, edit results) is some(problem) {
-        complaint = "line {line_number}: {problem}"
-        flush(edit results) catch lost {
-          _ = complain(:bad_input, complaint)  // Lost output doesn't hide the bad line.
-          fail lost
-        }
-
-        status = complain(:bad_input, complaint)
-      }
-    }
-  } catch io.Error(e) {
-    // A stop signal cancels the read, which leaves out any line that has only partly arrived.
-    if e.reason is not :canceled { return complain(:cannot_run, "{e}") }
-  }
-
-  status
-}
-
-// Whether a stop signal has come before this line. A signal is only noticed at a wait.
-fn is_stopped(line_number: Int, has_ending: Bool) -> Bool {
-  // The same signal may have ended the input, by stopping the meter in mid-line.
-  if not has_ending { return tasks.sleep(0s) is not :woke }
-
-  // With a backlog, reads hardly wait, and a slow output couldn't take all of it in time. Looking
-  // at every line would slow the commands down.
-  line_number % 128 == 0 and not tasks.yield_now()
-}
+// With a backlog, reads hardly wait, and a slow output couldn't take all of it in time. So the
+// encoder looks for a stop signal this often. Looking at every line would slow it down.
+const lines_per_stop_check = 128
 
 spec fn lines_of(messages: [Message]) -> [u8] {
   last = messages.last() else return []
@@ -187,15 +137,57 @@ fn encode(file: cli.File?, options: Encode) -> Status {
   }
 
   var station = Monitor(settings), out = Output()
-  status = read_lines(file, edit out, Output.flush, (line, has_ending, edit sent) => {
-    outcome = station.read_line(line, has_ending) catch problem { return problem.explain() }
-    transmit(outcome.messages, edit sent)
-    outcome.misdated.map(time => monitor.Problem.misdated(time).explain())
-  })
-
+  status = encode_lines(file, edit station, edit out)
   transmit(station.finish(), edit out)
   out.flush()
   status
+}
+
+// Reads until the input ends or breaks off, or a stop signal comes. A bad line is reported and the
+// rest are still read, since it mustn't take a monitor off the air.
+fn encode_lines(file: cli.File?, edit station: Monitor, edit out: Output) -> Status {
+  var status = Status.ok
+  {
+    var lines = Lines.open(file)
+    loop {
+      if not lines.is_next_ready() { out.flush() }
+      line = lines.read() else break
+      if is_stopped_before(line) { break }
+      if encode_line(line, edit station, edit out) is some(problem) {
+        status = complain_in_order(line, problem, edit out)
+      }
+    }
+  } catch io.Error(e) {
+    // A stop signal cancels the read, which leaves out any line that has only partly arrived.
+    if e.reason is not :canceled { return complain(:cannot_run, "{e}") }
+  }
+
+  status
+}
+
+// Returns what's wrong with the line, or with the waiting reading that it shows to be misdated.
+fn encode_line(line: Line, edit station: Monitor, edit out: Output) -> Problem? {
+  content = try line.content()
+  outcome = station.read_line(content, line.has_ending) catch problem { return problem }
+  transmit(outcome.messages, edit out)
+  outcome.misdated.map(time => Problem.misdated(time))
+}
+
+// Writes the messages so far first, in case they go to the same place as the complaint.
+fn complain_in_order(line: Line, problem: Problem, edit out: Output) -> Status {
+  out.flush() catch lost {
+    _ = line.complain(problem.explain())  // Lost output doesn't hide the bad line.
+    fail lost
+  }
+
+  line.complain(problem.explain())
+}
+
+// Whether a stop signal has come before this line. A signal is only noticed at a wait.
+fn is_stopped_before(line: Line) -> Bool {
+  // The same signal may have ended the input, by stopping the meter in mid-line.
+  if not line.has_ending { return tasks.sleep(0s) is not :woke }
+  line.number % lines_per_stop_check == 0 and not tasks.yield_now()
 }
 
 spec fn follows_options(station: Monitor, options: Encode) -> Bool {
@@ -334,15 +326,10 @@ fn decode_log(file: cli.File?, from: TimeOption?, until: TimeOption?) -> Decoded
     io.reader_or_stdin failed _ or io.Reader.read_until failed _ or decoder.period_of returned none
   }
 
-  // A message needs no line ending, since its checksum shows whether it's whole.
-  var messages = List<Message>()
-  status = read_lines(
-    file,
-    edit messages,
-    (edit _) => {},
-    (line, _, edit found) => add_messages(line, edit found),
-  )
-  if status == :cannot_run { return none }
+  (messages, status) = read_messages(file) catch e {
+    _ = complain(:cannot_run, "{e}")
+    return none
+  }
 
   // Empty tables would look as if nothing had been missed.
   whole = decoder.period_of(messages, from?.seconds(), until?.seconds()) else {
@@ -355,6 +342,21 @@ fn decode_log(file: cli.File?, from: TimeOption?, until: TimeOption?) -> Decoded
 
   spans = decoder.decode(messages, whole)
   DecodedLog { whole, spans, status: ending.worse(status, report_conflicts(spans)) }
+}
+
+// A message needs no line ending, since its checksum shows whether it's whole.
+fn read_messages(file: cli.File?) -> (List<Message>, Status) {
+  claim if succeeds { result.1 is :ok | :bad_input }
+
+  var lines = Lines.open(file), messages = List<Message>(), status = Status.ok
+  while lines.read() is some(line) {
+    invariant status is :ok | :bad_input
+
+    content = line.content() else continue
+    if add_messages(content, edit messages) is some(problem) { status = line.complain(problem) }
+  }
+
+  (messages, status)
 }
 
 // Adds the messages in one line of a log, and returns what's wrong with the line, if anything.
