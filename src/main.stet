@@ -7,6 +7,8 @@ import tasks
 import tzdata
 import ./assessment { Rules }
 import ./calendar { Calendar, Division }
+import ./commands/logs { DecodedLog }
+import ./commands/options { HeartbeatOption, LevelOption, TimeOption, ToleranceOption, ZoneOption }
 import ./decoder
 import ./ending { Ending, Status, complain }
 import ./events
@@ -15,7 +17,6 @@ import ./message { Message }
 import ./monitor { Monitor, Problem, Settings }
 import ./output { LostOutput, Output }
 import ./report
-import ./units { Decibels }
 
 // Sends sound levels as occasional turning points, and rebuilds them within a promised error.
 type Command =
@@ -68,17 +69,6 @@ Assess is cli.Cli {
   above as "--above DB",
   only as "--only"
 }
-
-type ToleranceOption = Decibels where 0 <= it <= 999.9, "has to be from 0 to 999.9"
-type LevelOption = Decibels where -999.9 <= it <= 999.9, "has to be from -999.9 to 999.9"
-
-type TimeOption = Moment where units.to_second(it) is not none, "has to be in whole seconds"
-
-type ZoneOption = Text
-  where tzdata.load(it) is not none, "has to be an IANA name, such as Europe/Berlin"
-
-type HeartbeatOption = Duration
-  where message.to_heartbeat(it) is not none, "has to be whole seconds, from 1s to 10,000 years"
 
 // With a backlog, reads hardly wait, and a slow output couldn't take all of it in time. So the
 // encoder looks for a stop signal this often. Looking at every line would slow it down.
@@ -208,25 +198,19 @@ spec fn tables_of(spans: [decoder.Span], only: DecodeTable?) -> [u8] {
 
 fn decode(file: cli.File?, options: Decode) -> Status {
   claim output.is_loss_passed_on(fails, fails LostOutput { reason: :closed })
+  claim before decoder.decode(received, whole) {
+    logs.is_read_as_asked(received, whole, options.from, options.until)
+  }
+
+  claim if succeeds and result == :cannot_run { logs.is_unreadable_or_has_no_period() }
+
   claim if succeeds and result == :cannot_run {
     io.write_stdout never called
   } else if succeeds {
     any decoder.decode(_, _) returned spans { io.printed() == tables_of(spans, options.only) }
   }
 
-  // It only refuses for unreadable input or an empty period.
-  claim if succeeds and result == :cannot_run {
-    io.reader_or_stdin failed _ or io.Reader.read_until failed _ or decoder.period_of returned none
-  }
-
-  claim before decoder.decode(received, whole) {
-    decoder.period_of(received, options.from?.seconds(), options.until?.seconds()) == whole
-  }
-
-  // It decodes all of the messages that it could read, and no others.
-  claim before decoder.decode(received, _) { message.are_all_parsed(received) }
-
-  log = decode_log(file, options.from, options.until) else return :cannot_run
+  log = logs.read(file, options.from, options.until) else return :cannot_run
   if options.only != :unobserved { report.print_series(log.spans) }
   if options.only is none { output.write("\n") }
   if options.only != :series { report.print_unobserved(log.spans) }
@@ -235,16 +219,11 @@ fn decode(file: cli.File?, options: Decode) -> Status {
 
 fn assess(file: cli.File?, options: Assess) -> Status {
   claim output.is_loss_passed_on(fails, fails LostOutput { reason: :closed })
-
-  // It reads the log just as `decode` does.
-  claim if succeeds and result == :cannot_run {
-    io.reader_or_stdin failed _ or io.Reader.read_until failed _ or decoder.period_of returned none
-  }
-
   claim before decoder.decode(received, whole) {
-    message.are_all_parsed(received)
-      and decoder.period_of(received, options.from?.seconds(), options.until?.seconds()) == whole
+    logs.is_read_as_asked(received, whole, options.from, options.until)
   }
+
+  claim if succeeds and result == :cannot_run { logs.is_unreadable_or_has_no_period() }
 
   // It assesses what was decoded, by the options that it was given.
   claim before events.find(spans, above) {
@@ -266,7 +245,7 @@ fn assess(file: cli.File?, options: Assess) -> Status {
     }
   }
 
-  log = decode_log(file, options.from, options.until) else return :cannot_run
+  log = logs.read(file, options.from, options.until) else return :cannot_run
   rules = options.rules()
   found = events.find(log.spans, options.above.units)
   print_assessment(log, found, rules, options.only)
@@ -314,88 +293,6 @@ fn Assess.rules(self) -> Rules {
     night_limit: @night_limit?.units,
     coverage: @coverage,
   }
-}
-
-data DecodedLog { whole: decoder.Period, spans: List<decoder.Span>, status: Status }
-
-// Reads a log, and reports what's wrong with it. Returns none if no report can be made.
-fn decode_log(file: cli.File?, from: TimeOption?, until: TimeOption?) -> DecodedLog? {
-  claim if result is some(log) {
-    log.status != :cannot_run
-  } else {
-    io.reader_or_stdin failed _ or io.Reader.read_until failed _ or decoder.period_of returned none
-  }
-
-  (messages, status) = read_messages(file) catch e {
-    _ = complain(:cannot_run, "{e}")
-    return none
-  }
-
-  // Empty tables would look as if nothing had been missed.
-  whole = decoder.period_of(messages, from?.seconds(), until?.seconds()) else {
-    _ = complain(
-      :cannot_run,
-      "there's no period to report on. Give --from, and an --until that isn't before it",
-    )
-    return none
-  }
-
-  spans = decoder.decode(messages, whole)
-  DecodedLog { whole, spans, status: ending.worse(status, report_conflicts(spans)) }
-}
-
-// A message needs no line ending, since its checksum shows whether it's whole.
-fn read_messages(file: cli.File?) -> (List<Message>, Status) {
-  claim if succeeds { result.1 is :ok | :bad_input }
-
-  var lines = Lines.open(file), messages = List<Message>(), status = Status.ok
-  while lines.read() is some(line) {
-    invariant status is :ok | :bad_input
-
-    content = line.content() else continue
-    if add_messages(content, edit messages) is some(problem) { status = line.complain(problem) }
-  }
-
-  (messages, status)
-}
-
-// Adds the messages in one line of a log, and returns what's wrong with the line, if anything.
-fn add_messages(line: [u8], edit messages: List<Message>) -> Text? {
-  claim every each in old messages { messages.has(each) }
-  claim every message.parse(_) returned parsed { parsed is not some(each) or messages.has(each) }
-  claim every each in messages {
-    (old messages).has(each) or any message.parse(_) returned parsed { parsed == each }
-  }
-
-  if message.parse(line) is some(only) {
-    messages.push(only)
-    return none
-  }
-
-  whole = message.find_whole(line)
-  if whole.is_empty() { return "the message is damaged, and counts as lost" }
-  messages.extend(whole)
-  count = whole.size.with_noun("whole message", "whole messages")
-  "the line isn't just one message, and only {count} could be used"
-}
-
-// Names two messages for each period of conflict.
-fn report_conflicts(spans: [decoder.Span]) -> Status {
-  claim result
-    == if spans.any(span => span.known is :unobserved(:conflict(_))) {
-      Status.bad_input
-    } else {
-      Status.ok
-    }
-
-  var status = Status.ok
-  for span in spans {
-    :unobserved(:conflict(conflict)) = span.known else continue
-    times = "{units.time_text(conflict.earlier)} and {units.time_text(conflict.later)}"
-    status = complain(:bad_input, "the messages for {times} conflict")
-  }
-
-  status
 }
 
 // Prints the help that was asked for, or reports what's wrong with the command line.

@@ -6,6 +6,7 @@ import server/scenarios { CommandResult, run_command, start_command, write_file 
 import ./line { Point }
 import ./schedule { Control }
 import ./streets
+import ./units
 
 fn with_tool(scene: fn()) { scenarios.run(main, autostart: false, scene) }
 
