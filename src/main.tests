@@ -4,6 +4,8 @@ import tasks
 import unix
 import server/scenarios { CommandResult, run_command, start_command, write_file }
 import ./line { Point }
+import ./message
+import ./monitor { Settings }
 import ./schedule { Control }
 import ./streets
 import ./units
