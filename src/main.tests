@@ -6,7 +6,11 @@ import server/scenarios { CommandResult, run_command, start_command, write_file 
 import ./line { Point }
 import ./message
 import ./monitor { Settings }
-import ./schedule { Control }
+import ./scenarios/drawn { AnyLine, GoodLine, Jump, input_of }
+import ./scenarios/samples {
+  bodies, clock_turned_back, conflict, hum, passing_truck, reading_line, ripple, series_heading,
+  tables, truck_messages, unobserved_heading, unobserved_rows,
+}
 import ./streets
 import ./units
 
@@ -14,21 +18,6 @@ fn with_tool(scene: fn()) { scenarios.run(main, autostart: false, scene) }
 
 // Puts each row on a line. A row starts with the minutes and seconds of a time in one hour.
 fn rows(texts: [Str]) -> Text { texts.map(text => "2027-01-07T22:{text}\n").join("") }
-
-// Leaves out the checksums, which message.tests covers.
-fn bodies(messages: Str) -> Text {
-  messages.lines().map(line => "{line.cut_last(',').0}\n").join("")
-}
-
-const passing_truck = rows([
-  "00:00Z,60.0",
-  "00:01Z,60.4",
-  "00:02Z,59.8",
-  "00:03Z,60.3",
-  "00:04Z,88.1",
-  "00:05Z,75.0",
-  "00:06Z,61.0",
-])
 
 test "encode sends turning points and loud readings" with scenarios {
   with_tool(() => {
@@ -72,16 +61,6 @@ test "a bad line is reported, and no line is drawn over its second" with scenari
   })
 }
 
-// A ripple of 0.4 dB, for the seconds from `first` to `last`.
-fn ripple(first: Int, last: Int) -> Text {
-  var text = ""
-  for second in first..=last {
-    text += "2027-01-07T22:00:{second.zero_pad(2)}Z,50.{second % 2 * 4}\n"
-  }
-
-  text
-}
-
 test "controls tighten the tolerance from their time on, and then restore it" with scenarios {
   tighten = rows(["00:04Z,tolerance,0.2"])
   restore = rows(["00:07Z,tolerance,1.0"])
@@ -116,13 +95,6 @@ test "a late control is reported, and holds from the next reading" with scenario
       "00:06Z,50.0,end,line:3:50.4,0.5,300",
     ])
   })
-}
-
-// A steady 60 dB, for the seconds from `first` to `last`.
-fn hum(first: Int, last: Int) -> Text {
-  var text = ""
-  for second in first..=last { text += rows(["00:{second.zero_pad(2)}Z,60.0"]) }
-  text
 }
 
 fn bad_heartbeat(line_number: Int) -> Text {
@@ -317,11 +289,6 @@ test "a wrong option or a missing file exits with 2" with scenarios {
   })
 }
 
-const series_heading = "time,level,low,high\n"
-const unobserved_heading = "first,last,seconds,cause\n"
-
-fn truck_messages() -> Text { run_command("encode", input: passing_truck).stdout }
-
 test "decode prints the series with its bounds, and then the unobserved periods" with scenarios {
   series = series_heading + rows([
     "00:00Z,60.0,60.0,60.0",
@@ -354,7 +321,7 @@ test "a damaged message is reported, and counts as lost" with scenarios {
     expect run_command("decode", input: truck_messages().replace("Z,60.3", "Z,69.3"))
       == CommandResult {
         exit_code: 1,
-        stdout: "{series_heading}{series}\n{unobserved_heading}{unobserved}",
+        stdout: tables(series, unobserved),
         stderr: "noise: line 2: the message is damaged, and counts as lost\n",
       }
   })
@@ -375,7 +342,7 @@ const quiet_run =
 
 const cut_run = quiet_run.trim_suffix(".0,1.0,300,87dcde21\n")
 
-fn joined(line_number: Int, used: Str) -> Text {
+fn not_one_message(line_number: Int, used: Str) -> Text {
   "noise: line {line_number}: the line isn't just one message, and only {used} could be used\n"
 }
 
@@ -383,7 +350,7 @@ test "a log that's cut in mid-line doesn't cost the next run's first message" wi
   series =
     rows(["00:00Z,60.0,60.0,60.0", "00:01Z,,,", "00:10Z,120.0,120.0,120.0"]) + after_the_loud_second
   unobserved = rows(["00:01Z,2027-01-07T22:00:09Z,9,restart"])
-  decoded = "{series_heading}{series}\n{unobserved_heading}{unobserved}"
+  decoded = tables(series, unobserved)
   assessed = """
     first,last,period,seconds,observed,leq,low,high,least,events,verdict
     2027-01-07T22:00:00+00:00,2027-01-07T22:59:59+00:00,day,3600,5,113.0,113.0,113.1,84.4,1,over
@@ -395,23 +362,23 @@ test "a log that's cut in mid-line doesn't cost the next run's first message" wi
   (command, stdout) = each(("decode", decoded), ("assess --by hour --day-limit 65.0", assessed))
   with_tool(() => {
     expect run_command(command, input: cut_run + loud_restart)
-      == CommandResult { exit_code: 1, stdout, stderr: joined(2, "1 whole message") }
+      == CommandResult { exit_code: 1, stdout, stderr: not_one_message(2, "1 whole message") }
   })
 }
 
 test "each whole message in a line is used, whatever is before or after it" with scenarios {
   (input, stderr) = each(
-    (quiet_run.trim_end() + loud_restart, joined(2, "2 whole messages")),
+    (quiet_run.trim_end() + loud_restart, not_one_message(2, "2 whole messages")),
     (
       "{quiet_run.trim_end()}2027-01-07T22:00:0202{loud_restart.trim_end()}2027-01-07T22:00:20Z,70.0,star",
-      joined(2, "2 whole messages") + joined(4, "1 whole message"),
+      not_one_message(2, "2 whole messages") + not_one_message(4, "1 whole message"),
     ),
   )
   series = rows([
     "00:00Z,60.0,60.0,60.0", "00:01Z,60.0,60.0,60.0", "00:02Z,,,", "00:10Z,120.0,120.0,120.0",
   ]) + after_the_loud_second
   unobserved = rows(["00:02Z,2027-01-07T22:00:09Z,8,restart"])
-  stdout = "{series_heading}{series}\n{unobserved_heading}{unobserved}"
+  stdout = tables(series, unobserved)
   with_tool(() => {
     expect run_command("decode", input: input) == CommandResult { exit_code: 1, stdout, stderr }
   })
@@ -424,16 +391,10 @@ test "a damaged message after a cut isn't used" with scenarios {
     expect run_command("decode", input: cut_run + loud_restart.replace("Z,120.0", "Z,129.0"))
       == CommandResult {
         exit_code: 1,
-        stdout: "{series_heading}{series}\n{unobserved_heading}{unobserved}",
+        stdout: tables(series, unobserved),
         stderr: "noise: line 2: the message is damaged, and counts as lost\n",
       }
   })
-}
-
-fn unobserved_rows(messages: Str, options: Str) -> Text {
-  decoded = run_command("decode --only unobserved {options}", input: messages)
-  expect decoded.exit_code == 0 and decoded.stderr == ""
-  decoded.stdout.strip_prefix(unobserved_heading) else panic("the heading comes first")
 }
 
 test "steady noise is told apart from a silent transmitter" with scenarios {
@@ -464,10 +425,6 @@ test "a report with no seconds in it is refused" with scenarios {
   })
 }
 
-fn conflict(earlier: Str, later: Str) -> Text {
-  "noise: the messages for 2027-01-07T22:{earlier} and 2027-01-07T22:{later} conflict\n"
-}
-
 test "two monitors' messages aren't decoded as one" with scenarios {
   with_tool(() => {
     other = run_command("encode", input: rows(["00:01Z,40.0"])).stdout
@@ -478,7 +435,8 @@ test "two monitors' messages aren't decoded as one" with scenarios {
         stdout: unobserved_heading + rows([
           "00:01Z,2027-01-07T22:00:01Z,1,conflict", "00:04Z,2027-01-07T22:00:04Z,1,conflict",
         ]),
-        stderr: conflict("00:01Z", "00:03Z") + conflict("00:04Z", "00:04Z"),
+        stderr: conflict("2027-01-07T22:00:01Z", "2027-01-07T22:00:03Z")
+          + conflict("2027-01-07T22:00:04Z", "2027-01-07T22:00:04Z"),
       }
   })
 }
@@ -490,7 +448,7 @@ test "a line doesn't start from another run's point for the same second" with sc
     series = rows(["00:00Z,95.0,95.0,95.0", "00:01Z,,,", "00:06Z,50.0,50.0,50.0"])
     unobserved = rows(["00:01Z,2027-01-07T22:00:05Z,5,lost"])
     expect run_command("decode", input: loud + quiet.lines()[1])
-      == CommandResult { stdout: "{series_heading}{series}\n{unobserved_heading}{unobserved}" }
+      == CommandResult { stdout: tables(series, unobserved) }
   })
 }
 
@@ -698,61 +656,26 @@ test "a stray reading confirms a waiting one, so a control for that one is then 
   })
 }
 
-// Seconds from one reading to another. Most are a few, or close to a minute.
-type Jump = short(streets.Seconds) | about_a_minute(AboutAMinute) | long(UpToYears)
-type AboutAMinute = Int where 59 <= it <= 62
-type UpToYears = Int where 1 <= it <= 100_000_000
-
-fn Jump.seconds(self) -> Int {
-  match self {
-    :short(seconds) => seconds
-    :about_a_minute(seconds) => seconds
-    :long(seconds) => seconds
-  }
-}
-
-// A line of good input. A control is for some time after the latest reading.
-type GoodLine =
-  | next(streets.SmallLevel)
-  | after(Jump, streets.SmallLevel)
-  | tolerance(Jump, streets.SmallTolerance)
-  | heartbeat(Jump, streets.SmallHeartbeat)
-
-fn reading_line(time: Int, level: Int) -> Text {
-  "{units.time_text(time)},{units.decibels_text(level)}\n"
-}
-
 test "readings in order are all encoded, and a stray one among them changes no message" (
   good: List<GoodLine>,
   lead: Jump,
   stray_level: streets.SmallLevel,
 ) with scenarios {
   // For each line, `next_times` has the time of the first reading from that line on.
-  var lines: List<Text> = [reading_line(0, 0)], next_times: List<Int> = [0], now = 0
+  var lines: List<Text> = [reading_line(0, 0)], next_times: List<Int> = [0]
   var controls = streets.Controls {}
   var points: List<Point> = [Point { time: 0, level: 0 }]
-  for each in good {
-    (seconds, level) = match each {
-      :next(level) => (1, level)
-      :after(jump, level) => (jump.seconds(), level)
-      :tolerance(jump, tolerance) => {
-        time = now + jump.seconds()
-        controls.tolerances.push(Control { time, value: tolerance })
-        lines.push("{units.time_text(time)},tolerance,{units.decibels_text(tolerance)}\n")
-        continue
+  for line in drawn.dated(good.map(each => AnyLine.good(each))) {
+    lines.push(line.text())
+    match line {
+      :reading(point) => {
+        points.push(point)
+        next_times.grow_to(lines.size, point.time)
       }
-      :heartbeat(jump, heartbeat) => {
-        time = now + jump.seconds()
-        controls.heartbeats.push(Control { time, value: heartbeat })
-        lines.push("{units.time_text(time)},heartbeat,{heartbeat}s\n")
-        continue
-      }
+      :tolerance(control) => controls.tolerances.push(control)
+      :heartbeat(control) => controls.heartbeats.push(control)
+      :junk => panic("the lines are good")
     }
-
-    now += seconds
-    points.push(Point { time: now, level })
-    lines.push(reading_line(now, level))
-    next_times.grow_to(lines.size, now)
   }
 
   settings = Settings { threshold: streets.threshold, tolerance: 10, heartbeat: 300 }
@@ -770,32 +693,6 @@ test "readings in order are all encoded, and a stray one among them changes no m
       expect encoded.stderr.lines().size == 1 and encoded.stderr.contains(units.time_text(time))
     }
   })
-}
-
-// Any line that a monitor may be given, dated from the one before it.
-type AnyLine = good(GoodLine) | earlier(Jump, streets.SmallLevel) | junk
-
-fn input_of(lines: [AnyLine]) -> Text {
-  var text = "", now = 0
-  for line in lines {
-    match line {
-      :good(:next(_)) => now += 1
-      :good(:after(jump, _)) => now += jump.seconds()
-      :earlier(jump, _) => now -= jump.seconds()
-      else => {}
-    }
-
-    text += match line {
-      :good(:next(level) | :after(_, level)) | :earlier(_, level) => reading_line(now, level)
-      :good(:tolerance(jump, tolerance)) =>
-        "{units.time_text(now + jump.seconds())},tolerance,{units.decibels_text(tolerance)}\n"
-      :good(:heartbeat(jump, heartbeat)) =>
-        "{units.time_text(now + jump.seconds())},heartbeat,{heartbeat}s\n"
-      :junk => "junk\n"
-    }
-  }
-
-  text
 }
 
 test "a loud reading that's waiting is sent when the input ends" with scenarios {
@@ -882,8 +779,8 @@ test "a mangled log is read as just the messages that are whole in it" (
       if line.is_empty() or whole.any(text => text.bytes == line) { continue }
       stderr += match whole.count(text => line.contains(text)) {
         0 => "noise: line {at + 1}: the message is damaged, and counts as lost\n"
-        1 => joined(at + 1, "1 whole message")
-        count => joined(at + 1, "{count} whole messages")
+        1 => not_one_message(at + 1, "1 whole message")
+        count => not_one_message(at + 1, "{count} whole messages")
       }
     }
 
@@ -901,17 +798,9 @@ test "a reading that a restart sent again is shown once" with scenarios {
   ])
   series = rows(["00:00Z,60.0,60.0,60.0", "00:01Z,60.0,60.0,60.0", "00:02Z,99.0,99.0,99.0"])
   with_tool(() => {
-    expect run_command("decode", input: input)
-      == CommandResult { stdout: "{series_heading}{series}\n{unobserved_heading}" }
+    expect run_command("decode", input: input) == CommandResult { stdout: tables(series, "") }
   })
 }
-
-const clock_turned_back = rows([
-  "00:00Z,60.0,start,first,1.0,300,e04994f7",
-  "00:04Z,60.0,end,line:4:60.0,1.0,300,3607fbd9",
-  "00:03Z,70.0,start,first,1.0,300,d2f8dc13",
-  "00:07Z,70.0,end,line:4:70.0,1.0,300,bf3f73d8",
-])
 
 const after_the_conflict =
   rows(["00:05Z,70.0,69.0,71.0", "00:06Z,70.0,69.0,71.0", "00:07Z,70.0,70.0,70.0"])
@@ -927,8 +816,11 @@ test "a conflict costs just its own seconds, and is reported with either table" 
       ("decode --only series", series),
       ("decode --only unobserved", unobserved),
     ] {
-      expect run_command(command, input: clock_turned_back)
-        == CommandResult { exit_code: 1, stdout, stderr: conflict("00:03Z", "00:04Z") }
+      expect run_command(command, input: clock_turned_back) == CommandResult {
+        exit_code: 1,
+        stdout,
+        stderr: conflict("2027-01-07T22:00:03Z", "2027-01-07T22:00:04Z"),
+      }
     }
   })
 }
@@ -936,12 +828,12 @@ test "a conflict costs just its own seconds, and is reported with either table" 
 test "a conflict outside the period isn't reported" with scenarios {
   with_tool(() => {
     expect run_command("decode --from 2027-01-07T22:00:05Z", input: clock_turned_back)
-      == CommandResult { stdout: "{series_heading}{after_the_conflict}\n{unobserved_heading}" }
+      == CommandResult { stdout: tables(after_the_conflict, "") }
     expect unobserved_rows(clock_turned_back, "--until 2027-01-07T22:00:02Z") == ""
 
     // The messages that are named conflict inside the period.
     expect run_command("decode --from 2027-01-07T22:00:04Z", input: clock_turned_back).stderr
-      == conflict("00:04Z", "00:07Z")
+      == conflict("2027-01-07T22:00:04Z", "2027-01-07T22:00:07Z")
   })
 }
 
@@ -956,7 +848,11 @@ test "of the messages for the latest second, the shortest heartbeat decides sile
     + rows(["00:02Z,2027-01-07T22:00:02Z,1,conflict", "00:03Z,2027-01-07T22:00:12Z,10,silent"])
   with_tool(() => {
     expect run_command("decode --until 2027-01-07T22:00:12Z --only unobserved", input: input)
-      == CommandResult { exit_code: 1, stdout, stderr: conflict("00:02Z", "00:02Z") }
+      == CommandResult {
+        exit_code: 1,
+        stdout,
+        stderr: conflict("2027-01-07T22:00:02Z", "2027-01-07T22:00:02Z"),
+      }
   })
 }
 
@@ -1121,7 +1017,7 @@ test "an event goes by low bounds, and is cut by a conflict" with scenarios {
     2027-01-07T07:00:12-05:00,2027-01-07T07:00:12-05:00,1,90.0,yes
 
     """
-  stderr = "noise: the messages for 2027-01-07T12:00:11Z and 2027-01-07T12:00:11Z conflict\n"
+  stderr = conflict("2027-01-07T12:00:11Z", "2027-01-07T12:00:11Z")
   command = "assess --above 70.0 --only events --zone America/New_York"
   with_tool(() => {
     expect run_command(command, input: input) == CommandResult { exit_code: 1, stdout, stderr }
@@ -1198,7 +1094,7 @@ test "the remedy for a clock that started at 1970 brings back the earlier levels
     earlier = run_command("encode", input: hum(0, 3)).stdout
     restarted = run_command("encode", input: reading_line(0, 600) + hum(10, 12)).stdout
     expect run_command("decode", input: earlier + without_misdated(restarted, [0]))
-      == CommandResult { stdout: "{series_heading}{series}\n{unobserved_heading}{unobserved}" }
+      == CommandResult { stdout: tables(series, unobserved) }
   })
 }
 
@@ -1398,8 +1294,11 @@ test "an older encoder's line is lost if it starts at a second with two levels" 
 
     """
   with_tool(() => {
-    expect run_command("decode", input: input)
-      == CommandResult { exit_code: 1, stdout, stderr: conflict("00:00Z", "00:00Z") }
+    expect run_command("decode", input: input) == CommandResult {
+      exit_code: 1,
+      stdout,
+      stderr: conflict("2027-01-07T22:00:00Z", "2027-01-07T22:00:00Z"),
+    }
   })
 }
 
