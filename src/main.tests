@@ -1,4 +1,4 @@
-// These tests run the real main on a simulated machine.
+// The command line as a whole. Each subject has a file of its own in scenarios/.
 import sim
 import tasks
 import unix
@@ -6,60 +6,19 @@ import server/scenarios { CommandResult, run_command, start_command, write_file 
 import ./line { Point }
 import ./message
 import ./monitor { Settings }
+import ./streets
+import ./units
 import ./scenarios/drawn { AnyLine, GoodLine, Jump, input_of }
 import ./scenarios/samples {
   bodies, clock_turned_back, conflict, hum, passing_truck, reading_line, ripple, series_heading,
   tables, truck_messages, unobserved_heading, unobserved_rows,
 }
-import ./streets
-import ./units
 
-fn with_tool(scene: fn()) { scenarios.run(main, autostart: false, scene) }
+// Runs a scene in which `run_command` starts the real main on a simulated machine.
+pub fn with_tool(scene: fn()) { scenarios.run(main, autostart: false, scene) }
 
 // Puts each row on a line. A row starts with the minutes and seconds of a time in one hour.
 fn rows(texts: [Str]) -> Text { texts.map(text => "2027-01-07T22:{text}\n").join("") }
-
-test "encode sends turning points and loud readings" with scenarios {
-  with_tool(() => {
-    encoded = run_command("encode", input: "time,level\r\n\n{passing_truck}")
-    expect encoded.exit_code == 0 and encoded.stderr == ""
-    expect bodies(encoded.stdout) == rows([
-      "00:00Z,60.0,start,first,1.0,300",
-      "00:03Z,60.3,turn,line:3:60.0,1.0,300",
-      "00:04Z,88.1,loud,line:1:60.3,1.0,300",
-      "00:06Z,61.0,end,line:2:88.1,1.0,300",
-    ])
-    expect run_command("encode", input: "") == CommandResult {}
-  })
-}
-
-test "encode follows its options" with scenarios {
-  with_tool(() => {
-    options = "--tolerance 30 --threshold 88.1 --heartbeat 5s"
-    expect bodies(run_command("encode {options}", input: passing_truck).stdout) == rows([
-      "00:00Z,60.0,start,first,30.0,5",
-      "00:05Z,75.0,heartbeat,line:5:60.0,30.0,5",
-      "00:06Z,61.0,end,line:1:75.0,30.0,5",
-    ])
-  })
-}
-
-test "a bad line is reported, and no line is drawn over its second" with scenarios {
-  (bad, problem) = each(
-    ("00:01Z,60.04", "expected a level in whole tenths of a decibel, from -999.9 to 999.9"),
-    ("00:01.5Z,60", "expected a time in whole seconds, such as 2027-01-07T22:00:00Z"),
-    ("00:00Z,60", "the reading isn't later than the one at 2027-01-07T22:00:00Z"),
-    ("00:01Z", "expected TIME,LEVEL or TIME,tolerance,DB or TIME,heartbeat,DURATION"),
-    ("00:01Z,tolerance,-1", "expected a tolerance in whole tenths of a decibel, from 0 to 999.9"),
-    ("00:01Z,tolerance,1.1", "a control can't loosen the tolerance past 1.0"),
-  )
-  with_tool(() => {
-    encoded = run_command("encode", input: rows(["00:00Z,60", bad, "00:02Z,60"]))
-    expect encoded.exit_code == 1 and encoded.stderr == "noise: line 2: {problem}\n"
-    expect bodies(encoded.stdout)
-      == rows(["00:00Z,60.0,start,first,1.0,300", "00:02Z,60.0,start,gap:2,1.0,300"])
-  })
-}
 
 test "controls tighten the tolerance from their time on, and then restore it" with scenarios {
   tighten = rows(["00:04Z,tolerance,0.2"])
@@ -484,101 +443,6 @@ test "a report can reach the first and last seconds that can be written" with sc
 
       """
     expect run_command("decode", input: sent) == CommandResult { stdout }
-  })
-}
-
-test "by default, a reading is loud from 85.1" with scenarios {
-  with_tool(() => {
-    input = rows(["00:00Z,84.0", "00:01Z,85.0", "00:02Z,85.1"])
-    expect bodies(run_command("encode", input: input).stdout)
-      == rows(["00:00Z,84.0,start,first,1.0,300", "00:02Z,85.1,loud,line:2:84.0,1.0,300"])
-  })
-}
-
-test "a level that the input breaks off in is reported, and isn't sent" with scenarios {
-  with_tool(() => {
-    input = rows(["00:00Z,60.0", "00:01Z,88.1"]).trim_suffix("8.1\n")
-    encoded = run_command("encode", input: input)
-    expect bodies(encoded.stdout) == rows(["00:00Z,60.0,start,first,1.0,300"])
-    expect encoded.exit_code == 1
-    expect encoded.stderr
-      == "noise: line 2: the line has no ending, so its level may be cut short\n"
-  })
-}
-
-// Ways that a meter or a spreadsheet writes a level.
-type Spelling = tenths | shortest | padded | scientific
-
-fn spell(level: units.Level, spelling: Spelling) -> Text {
-  text = units.decibels_text(level)
-  match spelling {
-    :tenths => text
-    :shortest => text.trim_suffix(".0")
-    :padded => " {text}0 "
-    :scientific => {
-      digits = "{level.abs()}"
-      sign = if level < 0 { "-" } else { "+" }
-      "{sign}{digits[..1]}.{digits[1..]}0E{digits.size - 2}"
-    }
-  }
-}
-
-test "wherever the input breaks off, the last reading is sent as it was measured, or reported" (
-  level: units.Level,
-  spelling: Spelling,
-  has_cr: Bool,
-) with scenarios {
-  line = "2027-01-07T22:00:00Z,{spell(level, spelling)}{if has_cr { "\r" } else { "" }}\n"
-  measured = rows(["00:00Z,{units.decibels_text(level)},start,first,1.0,300"])
-  with_tool(() => {
-    for size in 1..=line.size {
-      encoded = run_command("encode", input: line.bytes[..size])
-      if encoded.exit_code == 0 or size == line.size {
-        expect bodies(encoded.stdout) == measured and encoded.stderr == ""
-      } else {
-        expect encoded.exit_code == 1 and encoded.stdout == ""
-        expect encoded.stderr.starts_with("noise: line 1: ")
-      }
-    }
-  })
-}
-
-test "a last line that's plainly whole needs no ending" with scenarios {
-  last = each("00:01Z,88.1", "00:01Z,-10.0", "00:01Z, 101.50", "00:01Z,tolerance,1")
-  with_tool(() => {
-    input = rows(["00:00Z,60", last])
-    encoded = run_command("encode", input: input.trim_end())
-    expect encoded.exit_code == 0 and encoded == run_command("encode", input: input)
-  })
-}
-
-test "a byte-order mark is ignored, even where two files were joined" with scenarios {
-  with_tool(() => {
-    joined = "\u{feff}time,level\r\n{ripple(0, 3)}\u{feff}{ripple(4, 6)}"
-    expect run_command("encode", input: joined) == run_command("encode", input: ripple(0, 6))
-  })
-}
-
-test "a leap second doesn't take the place of the second after it" with scenarios {
-  input = """
-    2016-12-31T23:59:59Z,60.0
-    2016-12-31T23:59:60Z,60.0
-    2017-01-01T00:00:00Z,99.0
-    2017-01-01T00:00:01Z,60.0
-
-    """
-  series = """
-    time,level,low,high
-    2016-12-31T23:59:59Z,60.0,60.0,60.0
-    2017-01-01T00:00:00Z,99.0,99.0,99.0
-    2017-01-01T00:00:01Z,60.0,60.0,60.0
-
-    """
-  with_tool(() => {
-    encoded = run_command("encode", input: input)
-    expect run_command("decode --only series", input: encoded.stdout).stdout == series
-    expect encoded.exit_code == 1
-    expect encoded.stderr == "noise: line 2: the series has no place for a leap second\n"
   })
 }
 
@@ -1160,43 +1024,11 @@ test "a loud run is encoded, decoded and assessed, with each exit code" with sce
   })
 }
 
-test "a bad line in a file of readings leaves a gap" with scenarios {
-  with_tool(() => {
-    write_file("readings.csv", hum(0, 0) + "junk\n" + hum(2, 3))
-    encoded = run_command("encode readings.csv")
-    expect encoded.exit_code == 1 and encoded.stderr.contains("line 2")
-    expect encoded.stdout == rows([
-      "00:00Z,60.0,start,first,1.0,300,e04994f7",
-      "00:02Z,60.0,start,gap:2,1.0,300,7180e228",
-      "00:03Z,60.0,end,line:1:60.0,1.0,300,9a130f83",
-    ])
-  })
-}
-
 test "help goes to standard output" with scenarios {
   with_tool(() => {
     helped = run_command(each("--help", "encode --help", "assess -h"))
     expect helped.exit_code == 0 and helped.stderr == ""
     expect helped.stdout.starts_with("usage: noise ") and helped.stdout.ends_with("\n")
-  })
-}
-
-test "a reading is loud from just above --threshold, whatever the tolerance" with scenarios {
-  input = rows([
-    "00:00Z,69.0", "00:01Z,69.5", "00:02Z,70.0", "00:03Z,71.5", "00:04Z,72.0", "00:05Z,70.0",
-    "00:06Z,69.0",
-  ])
-  stdout = rows([
-    "00:00Z,69.0,start,first,2.0,300,4a6b2798",
-    "00:02Z,70.0,turn,line:2:69.0,2.0,300,f44fa3ab",
-    "00:03Z,71.5,loud,line:1:70.0,2.0,300,b0f45f2f",
-    "00:04Z,72.0,loud,line:1:71.5,2.0,300,4c2fe05b",
-    "00:05Z,70.0,turn,line:1:72.0,2.0,300,883f5fce",
-    "00:06Z,69.0,end,line:1:70.0,2.0,300,a928df2f",
-  ])
-  command = "encode --threshold 70.0 --tolerance 2.0"
-  with_tool(() => {
-    expect run_command(command, input: input) == CommandResult { stdout }
   })
 }
 
@@ -1215,31 +1047,6 @@ test "a late control still holds after one that's too loose is refused" with sce
   stderr = """
     noise: line 4: the control came too late for readings up to 2027-01-07T22:00:02Z
     noise: line 5: a control can't loosen the tolerance past 1.0
-
-    """
-  with_tool(() => {
-    expect run_command("encode", input: input) == CommandResult { exit_code: 1, stdout, stderr }
-  })
-}
-
-test "an untidy file loses just its leap second and its cut last line" with scenarios {
-  input = [
-    "\u{feff}time,level",
-    "2016-12-31T23:59:58Z,60",
-    "",
-    " 2017-01-01T00:59:59+01:00 , 60.2 ",
-    "2016-12-31T23:59:60Z,99.0",
-    "2017-01-01T00:00:00Z,60.4",
-    "2017-01-01T00:00:01Z,8",
-  ].join("\r\n")
-  stdout = """
-    2016-12-31T23:59:58Z,60.0,start,first,1.0,300,a546b4b8
-    2017-01-01T00:00:00Z,60.4,end,line:2:60.0,1.0,300,fae4f095
-
-    """
-  stderr = """
-    noise: line 5: the series has no place for a leap second
-    noise: line 7: the line has no ending, so its level may be cut short
 
     """
   with_tool(() => {
