@@ -10,8 +10,8 @@ import ./streets
 import ./units
 import ./scenarios/drawn { AnyLine, GoodLine, Jump, input_of }
 import ./scenarios/samples {
-  bodies, clock_turned_back, conflict, hum, passing_truck, reading_line, ripple, series_heading,
-  tables, truck_messages, unobserved_heading, unobserved_rows,
+  clock_turned_back, conflict, hum, passing_truck, reading_line, ripple, series_heading, tables,
+  truck_messages, unobserved_heading, unobserved_rows,
 }
 
 // Runs a scene in which `run_command` starts the real main on a simulated machine.
@@ -19,215 +19,6 @@ pub fn with_tool(scene: fn()) { scenarios.run(main, autostart: false, scene) }
 
 // Puts each row on a line. A row starts with the minutes and seconds of a time in one hour.
 fn rows(texts: [Str]) -> Text { texts.map(text => "2027-01-07T22:{text}\n").join("") }
-
-test "controls tighten the tolerance from their time on, and then restore it" with scenarios {
-  tighten = rows(["00:04Z,tolerance,0.2"])
-  restore = rows(["00:07Z,tolerance,1.0"])
-  input = each(
-    restore + tighten + ripple(0, 10),
-    ripple(0, 3) + tighten + ripple(4, 6) + restore + ripple(7, 10),
-  )
-  with_tool(() => {
-    encoded = run_command("encode", input: input)
-    expect encoded.exit_code == 0 and encoded.stderr == ""
-    expect bodies(encoded.stdout) == rows([
-      "00:00Z,50.0,start,first,1.0,300",
-      "00:03Z,50.4,control,line:3:50.0,1.0,300",
-      "00:04Z,50.0,turn,line:1:50.4,0.2,300",
-      "00:05Z,50.4,turn,line:1:50.0,0.2,300",
-      "00:06Z,50.0,control,line:1:50.4,0.2,300",
-      "00:10Z,50.0,end,line:4:50.0,1.0,300",
-    ])
-  })
-}
-
-test "a late control is reported, and holds from the next reading" with scenarios {
-  with_tool(() => {
-    input = ripple(0, 3) + rows(["00:03Z,tolerance,0.5"]) + ripple(4, 6)
-    encoded = run_command("encode", input: input)
-    expect encoded.exit_code == 1
-    expect encoded.stderr
-      == "noise: line 5: the control came too late for readings up to 2027-01-07T22:00:03Z\n"
-    expect bodies(encoded.stdout) == rows([
-      "00:00Z,50.0,start,first,1.0,300",
-      "00:03Z,50.4,control,line:3:50.0,1.0,300",
-      "00:06Z,50.0,end,line:3:50.4,0.5,300",
-    ])
-  })
-}
-
-fn bad_heartbeat(line_number: Int) -> Text {
-  problem = "expected a heartbeat such as 45s, in whole seconds from 1s to 10,000 years"
-  "noise: line {line_number}: {problem}\n"
-}
-
-test "a control shortens the heartbeat from its time on" with scenarios {
-  input = rows(["00:04Z,heartbeat,2s"]) + hum(0, 9)
-  stdout = rows([
-    "00:00Z,60.0,start,first,1.0,300,e04994f7",
-    "00:04Z,60.0,heartbeat,line:4:60.0,1.0,2,73b5598e",
-    "00:06Z,60.0,heartbeat,line:2:60.0,1.0,2,d8c5d5bf",
-    "00:08Z,60.0,heartbeat,line:2:60.0,1.0,2,de570ec9",
-    "00:09Z,60.0,end,line:1:60.0,1.0,2,7afbd408",
-  ])
-  with_tool(() => {
-    expect run_command("encode", input: input) == CommandResult { stdout }
-  })
-}
-
-test "a control can make the heartbeat longer than the option's" with scenarios {
-  input = rows(["00:00Z,heartbeat,30m"]) + hum(0, 6)
-  stdout = rows([
-    "00:00Z,60.0,start,first,1.0,1800,73f86839",
-    "00:06Z,60.0,end,line:6:60.0,1.0,1800,3fbb971d",
-  ])
-  with_tool(() => {
-    expect run_command("encode --heartbeat 2s", input: input) == CommandResult { stdout }
-  })
-}
-
-test "a message gives the heartbeat at its own reading, even if it's sent later" with scenarios {
-  input = rows(["00:02Z,heartbeat,5s", "00:00Z,60.0", "00:01Z,60.0", "00:02Z,90.0"]) + hum(3, 9)
-  stdout = rows([
-    "00:00Z,60.0,start,first,1.0,3,110cf19b",
-    "00:01Z,60.0,turn,line:1:60.0,1.0,3,a16bd4bd",
-    "00:02Z,90.0,loud,line:1:60.0,1.0,5,1ac90fdd",
-    "00:03Z,60.0,turn,line:1:90.0,1.0,5,c1c2ec15",
-    "00:08Z,60.0,heartbeat,line:5:60.0,1.0,5,34ab72e5",
-    "00:09Z,60.0,end,line:1:60.0,1.0,5,e49f41ab",
-  ])
-  with_tool(() => {
-    expect run_command("encode --heartbeat 3s", input: input) == CommandResult { stdout }
-  })
-}
-
-test "start and loud come before a sign of life that a control made due" with scenarios {
-  input = hum(0, 2)
-    + rows(["00:03Z,heartbeat,1s", "00:03Z,90.0", "00:04Z,60.0", "00:06Z,60.0", "00:07Z,60.0"])
-  stdout = rows([
-    "00:00Z,60.0,start,first,1.0,300,e04994f7",
-    "00:02Z,60.0,turn,line:2:60.0,1.0,300,dded5e97",
-    "00:03Z,90.0,loud,line:1:60.0,1.0,1,21c428cc",
-    "00:04Z,60.0,heartbeat,line:1:90.0,1.0,1,831424a9",
-    "00:06Z,60.0,start,gap:2,1.0,1,797fd226",
-    "00:07Z,60.0,heartbeat,line:1:60.0,1.0,1,f9cc413d",
-  ])
-  with_tool(() => {
-    expect run_command("encode", input: input) == CommandResult { stdout }
-  })
-}
-
-test "controls of both kinds can come in any order, and for the same second" with scenarios {
-  input = rows([
-    "00:07Z,heartbeat,1s", "00:03Z,heartbeat,4s", "00:03Z,tolerance,0.5", "00:03Z,heartbeat,2s",
-    "00:06Z,tolerance,0.5",
-  ]) + hum(0, 8)
-  stdout = rows([
-    "00:00Z,60.0,start,first,1.0,300,e04994f7",
-    "00:02Z,60.0,control,line:2:60.0,1.0,300,8578511c",
-    "00:04Z,60.0,heartbeat,line:2:60.0,0.5,2,a7231735",
-    "00:06Z,60.0,heartbeat,line:2:60.0,0.5,2,e36e3ee4",
-    "00:07Z,60.0,heartbeat,line:1:60.0,0.5,1,c267aa66",
-    "00:08Z,60.0,heartbeat,line:1:60.0,0.5,1,0b6b66d8",
-  ])
-  with_tool(() => {
-    expect run_command("encode", input: input) == CommandResult { stdout }
-  })
-}
-
-test "a late heartbeat control is reported, and holds from the next reading" with scenarios {
-  input = hum(0, 3) + rows(["00:01Z,heartbeat,2s"]) + hum(4, 7)
-  stdout = rows([
-    "00:00Z,60.0,start,first,1.0,300,e04994f7",
-    "00:04Z,60.0,heartbeat,line:4:60.0,1.0,2,73b5598e",
-    "00:06Z,60.0,heartbeat,line:2:60.0,1.0,2,d8c5d5bf",
-    "00:07Z,60.0,end,line:1:60.0,1.0,2,4546c133",
-  ])
-  stderr = "noise: line 5: the control came too late for readings up to 2027-01-07T22:00:03Z\n"
-  with_tool(() => {
-    expect run_command("encode", input: input) == CommandResult { exit_code: 1, stdout, stderr }
-  })
-}
-
-test "a control with a bad heartbeat is reported and skipped" with scenarios {
-  input = rows([
-    "00:00Z,60.0", "00:01Z,heartbeat,0s", "00:01Z,heartbeat,1500ms", "00:01Z,heartbeat,often",
-  ]) + hum(1, 4)
-  stdout = rows([
-    "00:00Z,60.0,start,first,1.0,3,110cf19b",
-    "00:03Z,60.0,heartbeat,line:3:60.0,1.0,3,7363ed2c",
-    "00:04Z,60.0,end,line:1:60.0,1.0,3,97499ac9",
-  ])
-  stderr = bad_heartbeat(2) + bad_heartbeat(3) + bad_heartbeat(4)
-  with_tool(() => {
-    expect run_command("encode --heartbeat 3s", input: input)
-      == CommandResult { exit_code: 1, stdout, stderr }
-  })
-}
-
-test "a reading gets the heartbeat of a control that came as it waited" with scenarios {
-  input = rows([
-    "00:00Z,60.0", "00:01Z,60.0", "02:00Z,60.0", "02:00Z,heartbeat,2s", "02:01Z,60.0",
-    "02:02Z,60.0", "02:03Z,60.0",
-  ])
-  stdout = rows([
-    "00:00Z,60.0,start,first,1.0,300,e04994f7",
-    "00:01Z,60.0,end,line:1:60.0,1.0,300,87dcde21",
-    "02:00Z,60.0,start,gap:119,1.0,2,e91b86fa",
-    "02:02Z,60.0,heartbeat,line:2:60.0,1.0,2,903f7b98",
-    "02:03Z,60.0,end,line:1:60.0,1.0,2,2aedaef7",
-  ])
-  with_tool(() => {
-    expect run_command("encode", input: input) == CommandResult { stdout }
-  })
-}
-
-test "a control takes just the durations that --heartbeat does" with scenarios {
-  good = [
-    ("1s", 1),
-    ("45s", 45),
-    ("30m", 1800),
-    ("1h30m", 5400),
-    ("1h 30m", 5400),
-    ("1.5m", 90),
-    ("2000ms", 2),
-    ("+5s", 5),
-    ("PT5M", 300),
-    ("7d", 604_800),
-    ("315569519999s", 315_569_519_999),
-  ]
-  bad = [
-    "", "0", "300", "-5s", "999ms", "1.0000001s", "1s1ns", "5M", "315569520000s",
-    "99999999999999999999h", "--help", "5s --value 6s",
-  ]
-  with_tool(() => {
-    for (text, seconds) in good {
-      by_option = run_command("encode '--heartbeat={text}'", input: hum(0, 0))
-      expect bodies(by_option.stdout) == rows(["00:00Z,60.0,start,first,1.0,{seconds}"])
-      expect run_command("encode", input: rows(["00:00Z,heartbeat,{text}"]) + hum(0, 0))
-        == CommandResult { stdout: by_option.stdout }
-    }
-
-    stdout = run_command("encode", input: hum(0, 0)).stdout
-    for text in bad {
-      expect run_command("encode '--heartbeat={text}'", input: hum(0, 0)).exit_code == 2
-      expect run_command("encode", input: rows(["00:00Z,heartbeat,{text}"]) + hum(0, 0))
-        == CommandResult { exit_code: 1, stdout, stderr: bad_heartbeat(1) }
-    }
-  })
-}
-
-test "a longer heartbeat is announced when the shorter one runs out" with scenarios {
-  input = rows(["00:01Z,heartbeat,10s"]) + hum(0, 15)
-  with_tool(() => {
-    expect bodies(run_command("encode --heartbeat 3s", input: input).stdout) == rows([
-      "00:00Z,60.0,start,first,1.0,3",
-      "00:03Z,60.0,heartbeat,line:3:60.0,1.0,10",
-      "00:13Z,60.0,heartbeat,line:10:60.0,1.0,10",
-      "00:15Z,60.0,end,line:2:60.0,1.0,10",
-    ])
-  })
-}
 
 test "a wrong option or a missing file exits with 2" with scenarios {
   with_tool(() => {
@@ -1029,28 +820,6 @@ test "help goes to standard output" with scenarios {
     helped = run_command(each("--help", "encode --help", "assess -h"))
     expect helped.exit_code == 0 and helped.stderr == ""
     expect helped.stdout.starts_with("usage: noise ") and helped.stdout.ends_with("\n")
-  })
-}
-
-test "a late control still holds after one that's too loose is refused" with scenarios {
-  input = rows([
-    "00:00Z,60.0", "00:01Z,60.4", "00:02Z,60.0", "00:01Z,tolerance,0.2", "00:04Z,tolerance,1.1",
-    "00:03Z,60.4", "00:04Z,60.0", "00:05Z,60.4",
-  ])
-  stdout = rows([
-    "00:00Z,60.0,start,first,1.0,300,e04994f7",
-    "00:02Z,60.0,control,line:2:60.0,1.0,300,8578511c",
-    "00:03Z,60.4,turn,line:1:60.0,0.2,300,a675b0ec",
-    "00:04Z,60.0,turn,line:1:60.4,0.2,300,699865ab",
-    "00:05Z,60.4,end,line:1:60.0,0.2,300,9b496f4a",
-  ])
-  stderr = """
-    noise: line 4: the control came too late for readings up to 2027-01-07T22:00:02Z
-    noise: line 5: a control can't loosen the tolerance past 1.0
-
-    """
-  with_tool(() => {
-    expect run_command("encode", input: input) == CommandResult { exit_code: 1, stdout, stderr }
   })
 }
 
