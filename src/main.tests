@@ -1,9 +1,7 @@
 // The command line as a whole. Each subject has a file of its own in scenarios/.
 import server/scenarios { CommandResult, run_command, write_file }
-import ./scenarios/drawn { AnyLine, GoodLine, input_of }
 import ./scenarios/samples {
-  clock_turned_back, conflict, passing_truck, ripple, series_heading, tables, truck_messages,
-  unobserved_heading, unobserved_rows,
+  clock_turned_back, conflict, passing_truck, series_heading, truck_messages, unobserved_heading,
 }
 
 // Runs a scene in which `run_command` starts the real main on a simulated machine.
@@ -28,321 +26,6 @@ test "a wrong option or a missing file exits with 2" with scenarios {
 
     expect run_command(each("encode x", "decode x"))
       == CommandResult { exit_code: 2, stderr: "noise: \"x\": no such file or folder\n" }
-  })
-}
-
-test "decode prints the series with its bounds, and then the unobserved periods" with scenarios {
-  series = series_heading + rows([
-    "00:00Z,60.0,60.0,60.0",
-    "00:01Z,60.1,59.1,61.1",
-    "00:02Z,60.2,59.2,61.2",
-    "00:03Z,60.3,60.3,60.3",
-    "00:04Z,88.1,88.1,88.1",
-    "00:05Z,74.6,73.6,75.6",
-    "00:06Z,61.0,61.0,61.0",
-  ])
-  with_tool(() => {
-    write_file("sent", truck_messages())
-    expect run_command("decode sent") == CommandResult { stdout: "{series}\n{unobserved_heading}" }
-    expect run_command("decode sent --only series") == CommandResult { stdout: series }
-    expect run_command("decode sent --only unobserved")
-      == CommandResult { stdout: unobserved_heading }
-  })
-}
-
-test "a damaged message is reported, and counts as lost" with scenarios {
-  series = rows([
-    "00:00Z,60.0,60.0,60.0",
-    "00:01Z,,,",
-    "00:04Z,88.1,88.1,88.1",
-    "00:05Z,74.6,73.6,75.6",
-    "00:06Z,61.0,61.0,61.0",
-  ])
-  unobserved = rows(["00:01Z,2027-01-07T22:00:03Z,3,lost"])
-  with_tool(() => {
-    expect run_command("decode", input: truck_messages().replace("Z,60.3", "Z,69.3"))
-      == CommandResult {
-        exit_code: 1,
-        stdout: tables(series, unobserved),
-        stderr: "noise: line 2: the message is damaged, and counts as lost\n",
-      }
-  })
-}
-
-// The log of a run of four seconds, from 22:00:10.
-const loud_restart = rows([
-  "00:10Z,120.0,start,first,1.0,300,eddd7628",
-  "00:11Z,60.0,turn,line:1:120.0,1.0,300,0a06e1d3",
-  "00:13Z,60.0,end,line:2:60.0,1.0,300,17a82ff2",
-])
-
-const after_the_loud_second =
-  rows(["00:11Z,60.0,60.0,60.0", "00:12Z,60.0,59.0,61.0", "00:13Z,60.0,60.0,60.0"])
-
-const quiet_run =
-  rows(["00:00Z,60.0,start,first,1.0,300,e04994f7", "00:01Z,60.0,end,line:1:60.0,1.0,300,87dcde21"])
-
-const cut_run = quiet_run.trim_suffix(".0,1.0,300,87dcde21\n")
-
-fn not_one_message(line_number: Int, used: Str) -> Text {
-  "noise: line {line_number}: the line isn't just one message, and only {used} could be used\n"
-}
-
-test "a log that's cut in mid-line doesn't cost the next run's first message" with scenarios {
-  series =
-    rows(["00:00Z,60.0,60.0,60.0", "00:01Z,,,", "00:10Z,120.0,120.0,120.0"]) + after_the_loud_second
-  unobserved = rows(["00:01Z,2027-01-07T22:00:09Z,9,restart"])
-  decoded = tables(series, unobserved)
-  assessed = """
-    first,last,period,seconds,observed,leq,low,high,least,events,verdict
-    2027-01-07T22:00:00+00:00,2027-01-07T22:59:59+00:00,day,3600,5,113.0,113.0,113.1,84.4,1,over
-
-    first,last,seconds,peak,cut
-    2027-01-07T22:00:10+00:00,2027-01-07T22:00:10+00:00,1,120.0,yes
-
-    """
-  (command, stdout) = each(("decode", decoded), ("assess --by hour --day-limit 65.0", assessed))
-  with_tool(() => {
-    expect run_command(command, input: cut_run + loud_restart)
-      == CommandResult { exit_code: 1, stdout, stderr: not_one_message(2, "1 whole message") }
-  })
-}
-
-test "each whole message in a line is used, whatever is before or after it" with scenarios {
-  (input, stderr) = each(
-    (quiet_run.trim_end() + loud_restart, not_one_message(2, "2 whole messages")),
-    (
-      "{quiet_run.trim_end()}2027-01-07T22:00:0202{loud_restart.trim_end()}2027-01-07T22:00:20Z,70.0,star",
-      not_one_message(2, "2 whole messages") + not_one_message(4, "1 whole message"),
-    ),
-  )
-  series = rows([
-    "00:00Z,60.0,60.0,60.0", "00:01Z,60.0,60.0,60.0", "00:02Z,,,", "00:10Z,120.0,120.0,120.0",
-  ]) + after_the_loud_second
-  unobserved = rows(["00:02Z,2027-01-07T22:00:09Z,8,restart"])
-  stdout = tables(series, unobserved)
-  with_tool(() => {
-    expect run_command("decode", input: input) == CommandResult { exit_code: 1, stdout, stderr }
-  })
-}
-
-test "a damaged message after a cut isn't used" with scenarios {
-  series = rows(["00:00Z,60.0,60.0,60.0", "00:01Z,,,"]) + after_the_loud_second
-  unobserved = rows(["00:01Z,2027-01-07T22:00:10Z,10,lost"])
-  with_tool(() => {
-    expect run_command("decode", input: cut_run + loud_restart.replace("Z,120.0", "Z,129.0"))
-      == CommandResult {
-        exit_code: 1,
-        stdout: tables(series, unobserved),
-        stderr: "noise: line 2: the message is damaged, and counts as lost\n",
-      }
-  })
-}
-
-test "steady noise is told apart from a silent transmitter" with scenarios {
-  with_tool(() => {
-    steady = run_command("encode --heartbeat 10s", input: ripple(0, 30)).stdout
-    died = steady.lines()[..2].join("\n")
-    expect unobserved_rows(steady, "--until 2027-01-07T22:00:30Z") == ""
-    expect unobserved_rows(died, "--until 2027-01-07T22:00:19Z")
-      == rows(["00:11Z,2027-01-07T22:00:19Z,9,pending"])
-    expect unobserved_rows(died, "--until 2027-01-07T22:00:20Z")
-      == rows(["00:11Z,2027-01-07T22:00:20Z,10,silent"])
-    expect unobserved_rows("", "--from 2027-01-07T22:00:00Z --until 2027-01-07T22:00:20Z")
-      == rows(["00:00Z,2027-01-07T22:00:20Z,21,silent"])
-  })
-}
-
-test "a report with no seconds in it is refused" with scenarios {
-  refused = CommandResult {
-    exit_code: 2,
-    stderr: "noise: there's no period to report on. Give --from, and an --until that isn't before it\n",
-  }
-
-  with_tool(() => {
-    expect run_command("decode", input: "") == refused
-    expect run_command("decode --from 2027-01-07T22:00:07Z", input: truck_messages()) == refused
-    expect run_command("decode --until 2027-01-07T22:00:07.5Z", input: truck_messages()).exit_code
-      == 2
-  })
-}
-
-test "two monitors' messages aren't decoded as one" with scenarios {
-  with_tool(() => {
-    other = run_command("encode", input: rows(["00:01Z,40.0"])).stdout
-    restarted = run_command("encode", input: rows(["00:04Z,40.0"])).stdout
-    expect run_command("decode --only unobserved", input: truck_messages() + other + restarted)
-      == CommandResult {
-        exit_code: 1,
-        stdout: unobserved_heading + rows([
-          "00:01Z,2027-01-07T22:00:01Z,1,conflict", "00:04Z,2027-01-07T22:00:04Z,1,conflict",
-        ]),
-        stderr: conflict("2027-01-07T22:00:01Z", "2027-01-07T22:00:03Z")
-          + conflict("2027-01-07T22:00:04Z", "2027-01-07T22:00:04Z"),
-      }
-  })
-}
-
-test "a line doesn't start from another run's point for the same second" with scenarios {
-  with_tool(() => {
-    loud = run_command("encode", input: rows(["00:00Z,95.0"])).stdout
-    quiet = run_command("encode", input: ripple(0, 6)).stdout
-    series = rows(["00:00Z,95.0,95.0,95.0", "00:01Z,,,", "00:06Z,50.0,50.0,50.0"])
-    unobserved = rows(["00:01Z,2027-01-07T22:00:05Z,5,lost"])
-    expect run_command("decode", input: loud + quiet.lines()[1])
-      == CommandResult { stdout: tables(series, unobserved) }
-  })
-}
-
-test "a log with restarts, and a loss next to one, gives each period its cause" with scenarios {
-  with_tool(() => {
-    first = run_command("encode", input: ripple(2, 5) + ripple(8, 10)).stdout
-    second = run_command("encode", input: ripple(14, 18)).stdout
-    third = run_command("encode --heartbeat 10s", input: ripple(20, 25)).stdout
-    log = "{third.lines()[1]}\n{first}{second}"
-    expect unobserved_rows(log, "--from 2027-01-07T22:00:00Z --until 2027-01-07T22:00:35Z")
-      == rows([
-        "00:00Z,2027-01-07T22:00:01Z,2,unheard",
-        "00:06Z,2027-01-07T22:00:07Z,2,unmeasured",
-        "00:11Z,2027-01-07T22:00:13Z,3,restart",
-        "00:19Z,2027-01-07T22:00:24Z,6,lost",
-        "00:26Z,2027-01-07T22:00:35Z,10,silent",
-      ])
-  })
-}
-
-test "a report can reach the first and last seconds that can be written" with scenarios {
-  with_tool(() => {
-    input = "0000-01-01T00:00:00Z,-999.9\n9999-12-31T23:59:59Z,999.9\n"
-    sent = run_command("encode", input: input).stdout
-    stdout = """
-      time,level,low,high
-      0000-01-01T00:00:00Z,-999.9,-999.9,-999.9
-      0000-01-01T00:00:01Z,,,
-      9999-12-31T23:59:59Z,999.9,999.9,999.9
-
-      first,last,seconds,cause
-      0000-01-01T00:00:01Z,9999-12-31T23:59:58Z,315569519998,unmeasured
-
-      """
-    expect run_command("decode", input: sent) == CommandResult { stdout }
-  })
-}
-
-// What may become of a message and its line ending in a log.
-type Mishap = unharmed | unended | cut(u8) | changed(u8, u8) | after_junk(List<u8>)
-
-fn Mishap.of(self, sent: Str) -> List<u8> {
-  match self {
-    :unharmed => concat([sent, "\n"])
-    :unended => concat([sent])
-    :cut(size) => copy sent.bytes[..Int(size) % sent.size]
-    :changed(at, byte) => {
-      var damaged = concat([sent])
-      damaged[Int(at) % sent.size] = byte
-      damaged
-    }
-    :after_junk(junk) => concat([junk, sent])
-  }
-}
-
-test "a mangled log is read as just the messages that are whole in it" (
-  steps: List<(GoodLine, Mishap)>,
-) with scenarios {
-  command = each("decode", "assess --above 0")
-  with_tool(() => {
-    input = input_of(steps.map(((line, _)) => AnyLine.good(line)))
-    encoded = run_command("encode --tolerance 0.3", input: input).stdout
-    sent = encoded.lines()
-    var log = List<u8>()
-    for at, text in sent { log.append(steps[at].1.of(text)) }
-
-    whole = sent.filter(text => log.contains(text))
-    clean = run_command(command, input: whole.join("\n"))
-    mangled = run_command(command, input: log)
-    expect mangled.stdout == clean.stdout
-
-    // Each line that isn't just one message is reported once, and only as lost if it had none.
-    var stderr = ""
-    for at, untrimmed in log.split('\n').list() {
-      line = (untrimmed.strip_prefix("\u{feff}") else untrimmed).trim()
-      if line.is_empty() or whole.any(text => text.bytes == line) { continue }
-      stderr += match whole.count(text => line.contains(text)) {
-        0 => "noise: line {at + 1}: the message is damaged, and counts as lost\n"
-        1 => not_one_message(at + 1, "1 whole message")
-        count => not_one_message(at + 1, "{count} whole messages")
-      }
-    }
-
-    expect mangled.stderr == stderr + clean.stderr
-    expect mangled.exit_code == max(clean.exit_code, if stderr == "" { 0 } else { 1 })
-  })
-}
-
-test "a reading that a restart sent again is shown once" with scenarios {
-  input = rows([
-    "00:00Z,60.0,start,first,1.0,300,e04994f7",
-    "00:01Z,60.0,end,line:1:60.0,1.0,300,87dcde21",
-    "00:01Z,60.0,start,first,1.0,300,8ec58fb6",
-    "00:02Z,99.0,loud,line:1:60.0,1.0,300,14f8c1ed",
-  ])
-  series = rows(["00:00Z,60.0,60.0,60.0", "00:01Z,60.0,60.0,60.0", "00:02Z,99.0,99.0,99.0"])
-  with_tool(() => {
-    expect run_command("decode", input: input) == CommandResult { stdout: tables(series, "") }
-  })
-}
-
-const after_the_conflict =
-  rows(["00:05Z,70.0,69.0,71.0", "00:06Z,70.0,69.0,71.0", "00:07Z,70.0,70.0,70.0"])
-
-test "a conflict costs just its own seconds, and is reported with either table" with scenarios {
-  before =
-    rows(["00:00Z,60.0,60.0,60.0", "00:01Z,60.0,59.0,61.0", "00:02Z,60.0,59.0,61.0", "00:03Z,,,"])
-  series = series_heading + before + after_the_conflict
-  unobserved = unobserved_heading + rows(["00:03Z,2027-01-07T22:00:04Z,2,conflict"])
-  with_tool(() => {
-    for (command, stdout) in [
-      ("decode", "{series}\n{unobserved}"),
-      ("decode --only series", series),
-      ("decode --only unobserved", unobserved),
-    ] {
-      expect run_command(command, input: clock_turned_back) == CommandResult {
-        exit_code: 1,
-        stdout,
-        stderr: conflict("2027-01-07T22:00:03Z", "2027-01-07T22:00:04Z"),
-      }
-    }
-  })
-}
-
-test "a conflict outside the period isn't reported" with scenarios {
-  with_tool(() => {
-    expect run_command("decode --from 2027-01-07T22:00:05Z", input: clock_turned_back)
-      == CommandResult { stdout: tables(after_the_conflict, "") }
-    expect unobserved_rows(clock_turned_back, "--until 2027-01-07T22:00:02Z") == ""
-
-    // The messages that are named conflict inside the period.
-    expect run_command("decode --from 2027-01-07T22:00:04Z", input: clock_turned_back).stderr
-      == conflict("2027-01-07T22:00:04Z", "2027-01-07T22:00:07Z")
-  })
-}
-
-test "of the messages for the latest second, the shortest heartbeat decides silence"
-    with scenarios {
-  input = rows([
-    "00:00Z,60.0,start,first,1.0,300,e04994f7",
-    "00:02Z,60.0,end,line:2:60.0,1.0,300,e895c289",
-    "00:02Z,65.0,start,first,1.0,10,ffe24731",
-  ])
-  stdout = unobserved_heading
-    + rows(["00:02Z,2027-01-07T22:00:02Z,1,conflict", "00:03Z,2027-01-07T22:00:12Z,10,silent"])
-  with_tool(() => {
-    expect run_command("decode --until 2027-01-07T22:00:12Z --only unobserved", input: input)
-      == CommandResult {
-        exit_code: 1,
-        stdout,
-        stderr: conflict("2027-01-07T22:00:02Z", "2027-01-07T22:00:02Z"),
-      }
   })
 }
 
@@ -602,61 +285,6 @@ test "help goes to standard output" with scenarios {
     helped = run_command(each("--help", "encode --help", "assess -h"))
     expect helped.exit_code == 0 and helped.stderr == ""
     expect helped.stdout.starts_with("usage: noise ") and helped.stdout.ends_with("\n")
-  })
-}
-
-test "an older encoder's line is drawn, and each unobserved period breaks the series"
-    with scenarios {
-  input = rows([
-    "00:02Z,60.0,start,first,1.0,10,b46bb0f1",
-    "00:04Z,60.1,end,line:2,1.0,10,a8ae9741",
-    "00:08Z,62.0,start,gap:4,1.0,10,a4671504",
-  ])
-  stdout = """
-    time,level,low,high
-    2027-01-07T22:00:00Z,,,
-    2027-01-07T22:00:02Z,60.0,60.0,60.0
-    2027-01-07T22:00:03Z,60.1,59.1,61.1
-    2027-01-07T22:00:04Z,60.1,60.1,60.1
-    2027-01-07T22:00:05Z,,,
-    2027-01-07T22:00:08Z,62.0,62.0,62.0
-    2027-01-07T22:00:09Z,,,
-
-    first,last,seconds,cause
-    2027-01-07T22:00:00Z,2027-01-07T22:00:01Z,2,unheard
-    2027-01-07T22:00:05Z,2027-01-07T22:00:07Z,3,unmeasured
-    2027-01-07T22:00:09Z,2027-01-07T22:00:17Z,9,pending
-
-    """
-  command = "decode --from 2027-01-07T22:00:00Z --until 2027-01-07T22:00:17Z"
-  with_tool(() => {
-    expect run_command(command, input: input) == CommandResult { stdout }
-  })
-}
-
-test "an older encoder's line is lost if it starts at a second with two levels" with scenarios {
-  input = rows([
-    "00:00Z,99.0,start,first,1.0,300,989636cc",
-    "00:00Z,50.0,start,first,1.0,300,b8573ddf",
-    "00:03Z,50.0,end,line:3,1.0,300,2a16b9c0",
-  ])
-  stdout = """
-    time,level,low,high
-    2027-01-07T22:00:00Z,,,
-    2027-01-07T22:00:01Z,,,
-    2027-01-07T22:00:03Z,50.0,50.0,50.0
-
-    first,last,seconds,cause
-    2027-01-07T22:00:00Z,2027-01-07T22:00:00Z,1,conflict
-    2027-01-07T22:00:01Z,2027-01-07T22:00:02Z,2,lost
-
-    """
-  with_tool(() => {
-    expect run_command("decode", input: input) == CommandResult {
-      exit_code: 1,
-      stdout,
-      stderr: conflict("2027-01-07T22:00:00Z", "2027-01-07T22:00:00Z"),
-    }
   })
 }
 
