@@ -1,18 +1,14 @@
 #!/usr/bin/env python3
 """The built encoder sends a loud reading while its input is still open."""
-import os
 import select
-import subprocess
 
-with subprocess.Popen(
-    [os.environ["PROGRAM"], "encode"], stdin=subprocess.PIPE, stdout=subprocess.PIPE, bufsize=0
-) as encoder:
-    for reading, reason in [
-        (b"2027-01-07T22:00:00Z,60.0", b"start"),
-        (b"2027-01-07T22:00:01Z,91.2", b"loud"),
-    ]:
-        encoder.stdin.write(reading + b"\n")
+from helpers import reading, started
+
+with started("encode") as encoder:
+    for line, reason in [(reading(0, 60.0), b"start"), (reading(1, 91.2), b"loud")]:
+        encoder.stdin.write(line)
         assert select.select([encoder.stdout], [], [], 30)[0], "the message was held back"
-        assert encoder.stdout.readline().startswith(reading + b"," + reason)
+        assert encoder.stdout.readline().startswith(line.strip() + b"," + reason)
 
-assert encoder.returncode == 0
+    encoder.stdin.close()
+    assert encoder.wait(30) == 0

@@ -1,21 +1,8 @@
 #!/usr/bin/env python3
 """Large logs whose messages overlap take about as long to decode as one monitor's log."""
-import os
-import resource
-import subprocess
-import time
-import zlib
+from helpers import cpu_seconds, message, run, stamp
 
 SIZE = 200_000
-
-
-def stamp(second):
-    return time.strftime("%Y-%m-%dT%H:%M:%SZ", time.gmtime(1_800_000_000 + second))
-
-
-def message(second, level, link, heartbeat=300):
-    body = f"{stamp(second)},{level},turn,{link},1.0,{heartbeat}"
-    return f"{body},{zlib.crc32(body.encode()):08x}\n"
 
 
 def monitor(start, level, size):
@@ -23,18 +10,12 @@ def monitor(start, level, size):
     return [message(start + 4 * at, level, link) for at, link in enumerate(links)]
 
 
-def cpu_seconds():
-    usage = resource.getrusage(resource.RUSAGE_CHILDREN)
-    return usage.ru_utime + usage.ru_stime
-
-
 def decode(messages, conflicts):
     """Checks the log's periods of conflict, and returns the processor time that it took."""
-    command = [os.environ["PROGRAM"], "decode", "--from", stamp(0), "--only", "unobserved"]
     before = cpu_seconds()
-    done = subprocess.run(command, input="".join(messages), capture_output=True, text=True)
+    done = run(f"decode --from {stamp(0)} --only unobserved", b"".join(messages))
     rows = [f"{stamp(first)},{stamp(last)},{last - first + 1},conflict" for first, last in conflicts]
-    assert done.stdout.splitlines()[1:] == rows, done.stdout[:500]
+    assert done.stdout.decode().splitlines()[1:] == rows, done.stdout[:500]
     assert len(done.stderr.splitlines()) == len(conflicts), done.stderr[:500]
     assert done.returncode == (1 if conflicts else 0)
     return cpu_seconds() - before
