@@ -1,23 +1,19 @@
 #!/usr/bin/env python3
-"""Output that can't be written is never lost unnoticed. A size limit stands in for a full disk."""
-import os
+"""A disk that fills up never loses output unnoticed. A size limit stands in for it."""
 import resource
-import signal
-import subprocess
 
-PROGRAM = os.environ["PROGRAM"]
-LOST = b"noise: the output couldn't be written: "
-LOUD = b"".join(b"2027-01-07T22:00:0%dZ,99.0\n" % second for second in range(4))
+from helpers import check, started
+from outputs import LOUD, LOUD_LINES, LOUD_MESSAGES, QUIET, assert_lost
+
+CONFLICT = b"2027-01-07T22:00:01Z,60.0,start,first,1.0,300,8ec58fb6\n"
+PLENTY = 1000
 
 
-def run(command, text, room, is_input_closed):
+def run_with_room(command, text, room, is_input_closed):
     """Returns the exit code, the output and the complaints, with room for so many bytes."""
-    with open("output", "wb") as output, subprocess.Popen(
-        [PROGRAM, *command.split()],
-        stdin=subprocess.PIPE,
+    with open("output", "wb") as output, started(
+        command,
         stdout=output,
-        stderr=subprocess.PIPE,
-        bufsize=0,
         preexec_fn=lambda: resource.setrlimit(resource.RLIMIT_FSIZE, (room, room)),
     ) as process:
         process.stdin.write(text)
@@ -25,43 +21,31 @@ def run(command, text, room, is_input_closed):
             process.stdin.close()
         process.wait(30)
         with open("output", "rb") as written:
-            return process.returncode, written.read(), process.stderr.read().splitlines()
+            return process.returncode, written.read(), process.stderr.read()
 
 
-# A monitor's input never ends, so the encoder can't wait for that.
-exit_code, output, complaints = run("encode", LOUD, 120, is_input_closed=False)
-assert exit_code == 101 and len(output) == 120, (exit_code, output)
-assert len(complaints) == 1 and complaints[0].startswith(LOST), complaints
+@check
+def the_encoder_ends_wherever_the_room_runs_out():
+    """A monitor's input never ends, so it can't wait for that. What it wrote by then is right."""
+    for room in range(len(LOUD_MESSAGES)):
+        exit_code, output, complaints = run_with_room("encode", LOUD, room, is_input_closed=False)
+        assert (exit_code, output) == (101, LOUD_MESSAGES[:room]), (room, exit_code, output)
+        assert_lost(exit_code, complaints)
 
-# Wherever the room runs out, what was written is the start of the right output.
-_, whole, _ = run("encode", LOUD, 1000, is_input_closed=True)
-for room in range(len(whole)):
-    exit_code, output, complaints = run("encode", LOUD, room, is_input_closed=False)
-    assert (exit_code, output) == (101, whole[:room]), (room, exit_code, output)
-    assert len(complaints) == 1 and complaints[0].startswith(LOST), complaints
 
-# A bad line or a conflict doesn't hide lost output, wherever that's lost.
-QUIET = b"2027-01-07T22:00:00Z,60.0\n2027-01-07T22:00:01Z,60.0\n"
-CONFLICT = b"2027-01-07T22:00:01Z,60.0,start,first,1.0,300,8ec58fb6\n"
-for command, text in [
-    ("encode", b"junk\n2027-01-07T22:00:00Z,99.0\n"),
-    ("encode", b"junk\n" + QUIET),
-    ("decode", b"junk\n" + whole),
-    ("decode", CONFLICT + whole),
-    ("assess", b"junk\n" + whole),
-    ("assess", CONFLICT + whole),
-]:
-    exit_code, right, usual = run(command, text, 1000, is_input_closed=True)
-    assert exit_code == 1 and len(usual) == 1, (command, exit_code, usual)
-    for room in [0, len(right) - 1]:
-        exit_code, output, complaints = run(command, text, room, is_input_closed=True)
-        assert (exit_code, output) == (101, right[:room]), (command, room, exit_code, output)
-        assert complaints[:-1] == usual and complaints[-1].startswith(LOST), complaints
-
-# A closed pipe ends each command quietly.
-for command, text in [("encode", LOUD), ("decode", whole), ("assess", whole)]:
-    reader, writer = os.pipe()
-    os.close(reader)
-    done = subprocess.run([PROGRAM, command], input=text, stdout=writer, stderr=subprocess.PIPE)
-    os.close(writer)
-    assert (done.returncode, done.stderr) == (-signal.SIGPIPE, b""), (command, done)
+@check
+def a_bad_line_or_a_conflict_does_not_hide_lost_output():
+    for command, text in [
+        ("encode", b"junk\n" + LOUD_LINES[0]),
+        ("encode", b"junk\n" + QUIET),
+        ("decode", b"junk\n" + LOUD_MESSAGES),
+        ("decode", CONFLICT + LOUD_MESSAGES),
+        ("assess", b"junk\n" + LOUD_MESSAGES),
+        ("assess", CONFLICT + LOUD_MESSAGES),
+    ]:
+        exit_code, right, usual = run_with_room(command, text, PLENTY, is_input_closed=True)
+        assert exit_code == 1 and usual.count(b"\n") == 1, (command, exit_code, usual)
+        for room in [0, len(right) - 1]:
+            exit_code, output, complaints = run_with_room(command, text, room, is_input_closed=True)
+            assert (exit_code, output) == (101, right[:room]), (command, room, exit_code, output)
+            assert_lost(exit_code, complaints, usual)

@@ -1,260 +1,149 @@
 #!/usr/bin/env python3
-"""A connection that's reset is lost output, and isn't taken for a reader that had enough."""
+"""A connection that's reset is lost output, and one that's sound or just slow loses nothing."""
 import contextlib
-import itertools
-import os
+import pathlib
 import random
-import select
 import signal
 import socket
-import struct
-import subprocess
 import time
 
-PROGRAM = os.environ["PROGRAM"]
-LOST = b"noise: the output couldn't be written: "
-LOUD = [b"2027-01-07T22:00:0%dZ,99.0\n" % second for second in range(4)]
-QUIET = b"2027-01-07T22:00:00Z,60.0\n2027-01-07T22:00:01Z,60.0\n"
-MESSAGES = b"""\
-2027-01-07T22:00:00Z,99.0,start,first,1.0,300,989636cc
-2027-01-07T22:00:01Z,99.0,loud,line:1:99.0,1.0,300,d43e68a6
-2027-01-07T22:00:02Z,99.0,loud,line:1:99.0,1.0,300,1d216019
-2027-01-07T22:00:03Z,99.0,loud,line:1:99.0,1.0,300,ecfb65b3
-"""
+from helpers import check, output_of, reading, run, started
+from outputs import LOUD, LOUD_LINES, LOUD_MESSAGES, QUIET, Connection, assert_lost
 
+MESSAGE_LINES = LOUD_MESSAGES.splitlines(keepends=True)
 
-class Connection:
-    """A TCP connection on the loopback address, from `output` to `receiver`."""
-
-    def __init__(self):
-        with socket.create_server(("127.0.0.1", 0)) as listener:
-            self.output = socket.create_connection(listener.getsockname())
-            self.receiver, _ = listener.accept()
-        self.receiver.settimeout(30)
-
-    def receive(self, size=-1):
-        with self.receiver.makefile("rb") as received:
-            return received.read(size)
-
-    def reset(self):
-        """Returns once the reset has reached the sender."""
-        self.receiver.setsockopt(socket.SOL_SOCKET, socket.SO_LINGER, struct.pack("ii", 1, 0))
-        self.receiver.close()
-        assert select.select([self.output], [], [], 30)[0]
-
-
-@contextlib.contextmanager
-def started(command, output):
-    pipes = dict.fromkeys(["stdin", "stderr"], subprocess.PIPE)
-    with subprocess.Popen([PROGRAM, *command.split()], stdout=output, bufsize=0, **pipes) as process:
-        try:
-            yield process
-        finally:
-            process.kill()
-
-
-def run(command, text, output, ignored=()):
-    return subprocess.run(
-        [PROGRAM, *command.split()],
-        input=text,
-        stdout=output,
-        stderr=subprocess.PIPE,
-        timeout=60,
-        preexec_fn=lambda: [signal.signal(each, signal.SIG_IGN) for each in ignored],
-    )
-
-
-def assert_lost(exit_code, complaints, usual=b""):
-    """Checks for 101, and for one complaint of the output after the usual ones."""
-    assert exit_code == 101 and complaints.startswith(usual + LOST), (exit_code, complaints)
-    assert complaints.count(b"\n") == usual.count(b"\n") + 1, complaints
-
-
-# The encoder ends at the first write that fails, while its input is still open.
-connection = Connection()
-with started("encode", connection.output) as process:
-    process.stdin.write(LOUD[0])
-    assert connection.receive(55) == MESSAGES[:55]
-    connection.reset()
-    process.stdin.write(LOUD[1])
-    assert_lost(process.wait(30), process.stderr.read())
-
-# It does so after a stop signal too, when it can't send its `end` message.
-connection = Connection()
-with started("encode", connection.output) as process:
-    process.stdin.write(QUIET)
-    connection.receive(55)
-    connection.reset()
-    process.terminate()
-    assert_lost(process.wait(30), process.stderr.read())
-
-# A bad line doesn't hide a reset, and a sound connection gets just what a file would.
-for command, text in [("encode", b"".join(LOUD)), ("decode", MESSAGES), ("assess", MESSAGES)]:
-    for junk in [b"", b"junk\n"]:
-        with open("output", "w+b") as file:
-            usual = run(command, junk + text, file)
-            file.seek(0)
-            right = file.read()
-        assert usual.returncode == usual.stderr.count(b"line 1") == junk.count(b"\n"), usual
-
-        connection = Connection()
-        connection.reset()
-        done = run(command, junk + text, connection.output)
-        assert_lost(done.returncode, done.stderr, usual.stderr)
-
-        connection = Connection()
-        done = run(command, junk + text, connection.output)
-        connection.output.close()
-        assert (done.returncode, done.stderr) == (usual.returncode, usual.stderr), done
-        assert connection.receive() == right
-
-# A bad line is still reported if it's the messages before it that can't be written.
-connection = Connection()
-connection.reset()
-usual = run("encode", QUIET + b"junk\n", subprocess.PIPE)
-done = run("encode", QUIET + b"junk\n", connection.output)
-assert_lost(done.returncode, done.stderr, usual.stderr)
-
-# Complaints keep their places among the messages, if both go to one connection.
-connection = Connection()
-streams = dict.fromkeys(["stdout", "stderr"], connection.output)
-subprocess.run([PROGRAM, "encode"], input=b"".join([*LOUD[:2], b"junk\n", *LOUD[2:]]), **streams)
-connection.output.close()
-assert connection.receive() == MESSAGES[:115] + usual.stderr + MESSAGES[115:]
-
-
-def reset_connection():
-    connection = Connection()
-    connection.reset()
-    return connection.output.detach()
-
-
-def connection_with_its_error_read():
-    """Only the first call after a reset is told of it. Later writes fail as on a closed pipe."""
-    connection = Connection()
-    connection.reset()
-    connection.output.getsockopt(socket.SOL_SOCKET, socket.SO_ERROR)
-    return connection.output.detach()
-
-
-def closed_unix_socket():
-    output, receiver = socket.socketpair()
-    receiver.close()
-    return output.detach()
-
-
-def hung_up_terminal():
-    receiver, output = os.openpty()
-    os.close(receiver)
-    return output
-
-
-def full_device():
-    return os.open("/dev/full", os.O_WRONLY)
-
-
-def closed_pipe():
-    receiver, output = os.pipe()
-    os.close(receiver)
-    return output
-
-
-def closed_named_pipe():
-    os.mkfifo("named")
-    receiver = os.open("named", os.O_RDONLY | os.O_NONBLOCK)
-    output = os.open("named", os.O_WRONLY)
-    os.close(receiver)
-    os.remove("named")
-    return output
-
-
-# Of the outputs that can't be written, just a pipe is quiet. That holds for all that the program
-# prints, however much is still to come, and whichever signals were ignored when it started.
-PIPES = [closed_pipe, closed_named_pipe]
-OTHERS = [
-    reset_connection,
-    connection_with_its_error_read,
-    closed_unix_socket,
-    hung_up_terminal,
-    full_device,
-]
-COMMANDS = [
-    ("encode", QUIET),
-    ("decode", MESSAGES),
-    ("decode --only series", MESSAGES),
-    ("decode --only unobserved", MESSAGES),
-    ("assess", MESSAGES),
-    ("assess --only levels", MESSAGES),
-    ("assess --only events", MESSAGES),
-    ("assess --by hour --until 9999-01-01T00:00:00Z", MESSAGES),
-    ("--help", b""),
-    ("encode --help", b""),
-]
-IGNORED = [[], [signal.SIGTERM], [signal.SIGPIPE]]
-for broken, (command, text), ignored in itertools.product(PIPES + OTHERS, COMMANDS, IGNORED):
-    output = broken()
-    done = run(command, text, output, ignored)
-    os.close(output)
-    if broken in PIPES:
-        quiet_end = 141 if signal.SIGPIPE in ignored else -signal.SIGPIPE
-        assert (done.returncode, done.stderr) == (quiet_end, b""), (broken, ignored, done)
-    else:
-        assert done.returncode == 101, (broken, ignored, done)
-        assert_lost(done.returncode, done.stderr)
-
-# Wherever the reset comes in a long output, it's reported, and what came before it was right.
-with open("readings", "w") as file:
-    for second in range(100_000):
-        stamp = time.strftime("%Y-%m-%dT%H:%M:%SZ", time.gmtime(1_799_359_200 + second))
-        print(f"{stamp},{[60, 99][second % 2]}.0", file=file)
-with open("log", "wb") as file:
-    run("encode readings", b"", file)
+# Every other reading is loud, so each of these commands has a long output.
+LONG_COMMANDS = ["encode readings", "decode log", "assess log"]
+pathlib.Path("readings").write_bytes(
+    b"".join(reading(second, [60.0, 99.0][second % 2]) for second in range(100_000))
+)
+pathlib.Path("log").write_bytes(output_of("encode readings"))
 
 
 def narrow_connection():
-    """It holds far less than any of these outputs, so the command has to wait for its receiver."""
+    """It holds far less than a long output, so the command has to wait for its receiver."""
     connection = Connection()
     connection.output.setsockopt(socket.SOL_SOCKET, socket.SO_SNDBUF, 65_536)
     connection.receiver.setsockopt(socket.SOL_SOCKET, socket.SO_RCVBUF, 65_536)
     return connection
 
 
-draws = random.Random(1)
-for command in ["encode readings", "decode log", "assess log"]:
-    right = run(command, b"", subprocess.PIPE).stdout
-    for size in [1] + [draws.randrange(len(right) // 2) for _ in range(5)]:
-        connection = narrow_connection()
-        with started(command, connection.output) as process:
-            assert connection.receive(size) == right[:size]
-            connection.reset()
-            assert_lost(process.wait(30), process.stderr.read())
+def runs_into_a_file():
+    """Runs each command with and without a bad line, and yields how it ended and what it wrote."""
+    for command, text in [("encode", LOUD), ("decode", LOUD_MESSAGES), ("assess", LOUD_MESSAGES)]:
+        for junk in [b"", b"junk\n"]:
+            with open("output", "wb") as file:
+                usual = run(command, junk + text, stdout=file)
+            assert usual.returncode == usual.stderr.count(b"line 1") == junk.count(b"\n"), usual
+            yield command, junk + text, usual, pathlib.Path("output").read_bytes()
 
-    # A receiver that's slow loses nothing.
-    connection = narrow_connection()
-    with started(command, connection.output) as process:
-        connection.output.close()
-        time.sleep(0.5)
-        assert connection.receive() == right
-        assert (process.wait(30), process.stderr.read()) == (0, b"")
 
-# A stop signal still ends the other commands at once, while they wait for their receiver.
-for command in ["decode log", "assess log"]:
-    connection = narrow_connection()
-    with started(command, connection.output) as process:
-        connection.receive(1)
+@check
+def the_encoder_ends_at_the_first_failed_write_while_its_input_is_open():
+    connection = Connection()
+    with started("encode", stdout=connection.output) as process:
+        process.stdin.write(LOUD_LINES[0])
+        assert connection.receive(len(MESSAGE_LINES[0])) == MESSAGE_LINES[0]
+        connection.reset()
+        process.stdin.write(LOUD_LINES[1])
+        assert_lost(process.wait(30), process.stderr.read())
+
+
+@check
+def a_stopped_encoder_reports_that_its_last_message_was_lost():
+    connection = Connection()
+    with started("encode", stdout=connection.output) as process:
+        process.stdin.write(QUIET)
+        connection.receive(len(MESSAGE_LINES[0]))
+        connection.reset()
         process.terminate()
-        assert (process.wait(4), process.stderr.read()) == (-signal.SIGTERM, b"")
+        assert_lost(process.wait(30), process.stderr.read())
 
-# A stopped encoder may be waiting for its receiver when the reset comes. A Unix socket is reset by
-# closing it with data unread, and unlike TCP it stays full until then.
-output, receiver = socket.socketpair()
-with contextlib.suppress(BlockingIOError):
-    while True:
-        output.send(MESSAGES, socket.MSG_DONTWAIT)
-with started("encode", output) as process:
-    process.stdin.write(b"junk\n" + QUIET)
-    assert b"line 1" in process.stderr.readline()
-    process.terminate()
-    time.sleep(0.5)
-    receiver.close()
-    assert_lost(process.wait(30), process.stderr.read())
+
+@check
+def a_stopped_encoder_reports_a_reset_that_comes_as_it_waits():
+    """Closing a Unix socket with data unread resets it, and unlike TCP it stays full until then."""
+    output, receiver = socket.socketpair()
+    with contextlib.suppress(BlockingIOError):
+        while True:
+            output.send(LOUD_MESSAGES, socket.MSG_DONTWAIT)
+    with started("encode", stdout=output) as process:
+        process.stdin.write(b"junk\n" + QUIET)
+        assert b"line 1" in process.stderr.readline()
+        process.terminate()
+        time.sleep(0.5)
+        receiver.close()
+        assert_lost(process.wait(30), process.stderr.read())
+
+
+@check
+def a_bad_line_does_not_hide_a_reset():
+    for command, text, usual, _ in runs_into_a_file():
+        connection = Connection()
+        connection.reset()
+        done = run(command, text, stdout=connection.output)
+        assert_lost(done.returncode, done.stderr, usual.stderr)
+
+
+@check
+def a_bad_line_is_reported_even_if_the_messages_before_it_are_lost():
+    connection = Connection()
+    connection.reset()
+    usual = run("encode", QUIET + b"junk\n")
+    done = run("encode", QUIET + b"junk\n", stdout=connection.output)
+    assert_lost(done.returncode, done.stderr, usual.stderr)
+
+
+@check
+def a_reset_is_reported_wherever_it_comes_in_a_long_output():
+    draws = random.Random(1)
+    for command in LONG_COMMANDS:
+        right = output_of(command)
+        for size in [1] + [draws.randrange(len(right) // 2) for _ in range(5)]:
+            connection = narrow_connection()
+            with started(command, stdout=connection.output) as process:
+                assert connection.receive(size) == right[:size]
+                connection.reset()
+                assert_lost(process.wait(30), process.stderr.read())
+
+
+@check
+def a_sound_connection_gets_just_what_a_file_would():
+    for command, text, usual, right in runs_into_a_file():
+        connection = Connection()
+        done = run(command, text, stdout=connection.output)
+        connection.output.close()
+        assert (done.returncode, done.stderr) == (usual.returncode, usual.stderr), done
+        assert connection.receive() == right
+
+
+@check
+def complaints_keep_their_places_among_the_messages_on_one_connection():
+    complaint = run("encode", QUIET + b"junk\n").stderr
+    text = b"".join([*LOUD_LINES[:2], b"junk\n", *LOUD_LINES[2:]])
+    connection = Connection()
+    run("encode", text, stdout=connection.output, stderr=connection.output)
+    connection.output.close()
+    assert connection.receive() == b"".join([*MESSAGE_LINES[:2], complaint, *MESSAGE_LINES[2:]])
+
+
+@check
+def a_slow_receiver_loses_nothing():
+    for command in LONG_COMMANDS:
+        right = output_of(command)
+        connection = narrow_connection()
+        with started(command, stdout=connection.output) as process:
+            connection.output.close()
+            time.sleep(0.5)
+            assert connection.receive() == right
+            assert (process.wait(30), process.stderr.read()) == (0, b"")
+
+
+@check
+def a_stop_signal_ends_decode_and_assess_at_once_while_they_wait_for_a_receiver():
+    for command in ["decode log", "assess log"]:
+        connection = narrow_connection()
+        with started(command, stdout=connection.output) as process:
+            connection.receive(1)
+            process.terminate()
+            assert (process.wait(4), process.stderr.read()) == (-signal.SIGTERM, b"")
