@@ -1,23 +1,29 @@
 #!/usr/bin/env python3
 """An encoder that's stopped sends what it would if its input had ended there."""
-import contextlib
 import fcntl
 import os
 import resource
 import signal
-import subprocess
 import time
 
-ENCODE = [os.environ["PROGRAM"], "encode"]
+from helpers import check, output_of, reading, started
+
+# These lines arrive together, and are too few for the encoder to look for a signal among them. So
+# once the first message has come, it will handle them all.
+HELD_BACK = b"".join(reading(second, 60.0) for second in range(100)) + reading(200, 110.0)
+
+# Every reading is loud, so there are as many messages as lines that the encoder handled.
+BACKLOG = [reading(second, 99.0) for second in range(100_000)]
+
+# The messages for these don't fit in a pipe that has been narrowed.
+OVER_A_PIPEFUL = b"".join(BACKLOG[:100])
+
+# A script that's started in the background ignores Ctrl-C, and the encoder would inherit that.
+signal.signal(signal.SIGINT, signal.default_int_handler)
 
 
-def readings(seconds, level):
-    stamps = (time.strftime("%Y-%m-%dT%H:%M:%SZ", time.gmtime(1_799_359_200 + at)) for at in seconds)
-    return "".join(f"{stamp},{level}\n" for stamp in stamps).encode()
-
-
-def encoded(text):
-    return subprocess.check_output(ENCODE, input=text)
+def narrow(pipe):
+    fcntl.fcntl(pipe, fcntl.F_SETPIPE_SZ, 4096)
 
 
 def wait_until(is_done):
@@ -27,88 +33,84 @@ def wait_until(is_done):
         time.sleep(0.01)
 
 
-@contextlib.contextmanager
-def encoder(*arguments, **streams):
-    pipes = dict.fromkeys(["stdin", "stdout", "stderr"], subprocess.PIPE)
-    with subprocess.Popen([*ENCODE, *arguments], bufsize=0, **pipes | streams) as process:
-        try:
-            yield process
-        finally:
-            process.kill()
+@check
+def sigterm_and_ctrl_c_send_what_was_held_back():
+    for stop in [signal.SIGTERM, signal.SIGINT]:
+        with started("encode") as process:
+            process.stdin.write(HELD_BACK)
+            first = process.stdout.readline()
+            process.send_signal(stop)
+            assert first + process.stdout.read() == output_of("encode", HELD_BACK)
+            assert (process.wait(), process.stderr.read()) == (-stop, b"")
 
 
-# A script that's started in the background ignores Ctrl-C, and the encoder would inherit that.
-signal.signal(signal.SIGINT, signal.default_int_handler)
-
-# These lines arrive together, and are too few for the encoder to look for a signal among them. So
-# once the first message has come, it will handle them all.
-HELD_BACK = readings(range(100), 60.0) + readings([200], 110.0)
-for stop in [signal.SIGTERM, signal.SIGINT]:
-    with encoder() as process:
+@check
+def any_other_signal_ends_it_at_once():
+    with started("encode") as process:
         process.stdin.write(HELD_BACK)
-        first = process.stdout.readline()
-        process.send_signal(stop)
-        assert first + process.stdout.read() == encoded(HELD_BACK)
-        assert (process.wait(), process.stderr.read()) == (-stop, b"")
+        process.stdout.readline()
+        process.send_signal(signal.SIGHUP)
+        assert (process.stdout.read(), process.wait()) == (b"", -signal.SIGHUP)
 
-# Any other signal ends it at once.
-with encoder() as process:
-    process.stdin.write(HELD_BACK)
-    process.stdout.readline()
-    process.send_signal(signal.SIGHUP)
-    assert (process.stdout.read(), process.wait()) == (b"", -signal.SIGHUP)
 
-# A write that fails after the signal gives 101.
-with open("output", "wb") as output, encoder(stdout=output) as process:
-    resource.prlimit(process.pid, resource.RLIMIT_FSIZE, (70, 70))
-    process.stdin.write(HELD_BACK)
-    wait_until(lambda: os.path.getsize("output") > 0)
-    process.terminate()
-    assert process.wait(30) == 101 and b"output" in process.stderr.read()
-
-# It stops reading a backlog soon enough for a slow output, and leaves no half message. Every
-# reading is loud, so there are as many messages as lines that it handled.
-LOUD = readings(range(100_000), 99.0).splitlines(keepends=True)
-with open("loud", "wb") as file:
-    file.writelines(LOUD)
-
-for arguments in [["loud"], []]:
-    with open("loud", "rb") as file, encoder(*arguments, stdin=file) as process:
-        sent = process.stdout.readline()
+@check
+def a_write_that_fails_after_the_signal_gives_101():
+    with open("output", "wb") as output, started("encode", stdout=output) as process:
+        resource.prlimit(process.pid, resource.RLIMIT_FSIZE, (70, 70))
+        process.stdin.write(HELD_BACK)
+        wait_until(lambda: os.path.getsize("output") > 0)
         process.terminate()
-        while piece := process.stdout.read(4096):
-            sent += piece
-            time.sleep(0.05)
-        handled = sent.count(b"\n")
-        assert handled < len(LOUD) and sent == encoded(b"".join(LOUD[:handled]))
-        assert (process.wait(), process.stderr.read()) == (-signal.SIGTERM, b"")
+        assert process.wait(30) == 101 and b"output" in process.stderr.read()
 
-# Ctrl-C may end the meter too, while the encoder is busy. A partial line is still left out.
-WHOLE = b"".join(LOUD[:100])
-for _ in range(20):
-    with encoder() as process:
-        fcntl.fcntl(process.stdout, fcntl.F_SETPIPE_SZ, 4096)
-        process.stdin.write(WHOLE + LOUD[100].strip())
-        first = process.stdout.read(1)
-        process.send_signal(signal.SIGINT)
-        process.stdin.close()
-        assert first + process.stdout.read() == encoded(WHOLE)
-        assert (process.wait(), process.stderr.read()) == (-signal.SIGINT, b"")
 
-# If nobody reads its output, it still ends in about 5 seconds.
-with encoder() as process:
-    fcntl.fcntl(process.stdout, fcntl.F_SETPIPE_SZ, 4096)
-    process.stdin.write(WHOLE)
-    process.stdout.read(1)
-    start = time.monotonic()
-    process.terminate()
-    assert process.wait(30) == -signal.SIGTERM and time.monotonic() - start < 8
+@check
+def it_leaves_a_backlog_in_time_for_a_slow_output_and_sends_no_half_message():
+    with open("backlog", "wb") as file:
+        file.writelines(BACKLOG)
 
-# If nobody reads its complaints, that costs no message.
-with encoder() as process:
-    fcntl.fcntl(process.stderr, fcntl.F_SETPIPE_SZ, 4096)
-    process.stdin.write(HELD_BACK + b"junk\n" * 100)
-    first = process.stdout.readline()
-    process.terminate()
-    assert first + process.stdout.read() == encoded(HELD_BACK)
-    assert process.wait() == -signal.SIGTERM
+    for command in ["encode backlog", "encode"]:
+        with open("backlog", "rb") as file, started(command, stdin=file) as process:
+            sent = process.stdout.readline()
+            process.terminate()
+            while piece := process.stdout.read(4096):
+                sent += piece
+                time.sleep(0.05)
+            handled = sent.count(b"\n")
+            assert handled < len(BACKLOG)
+            assert sent == output_of("encode", b"".join(BACKLOG[:handled]))
+            assert (process.wait(), process.stderr.read()) == (-signal.SIGTERM, b"")
+
+
+@check
+def a_partial_line_is_left_out_if_ctrl_c_ends_the_meter_while_the_encoder_is_busy():
+    for _ in range(20):
+        with started("encode") as process:
+            narrow(process.stdout)
+            process.stdin.write(OVER_A_PIPEFUL + BACKLOG[100].strip())
+            first = process.stdout.read(1)
+            process.send_signal(signal.SIGINT)
+            process.stdin.close()
+            assert first + process.stdout.read() == output_of("encode", OVER_A_PIPEFUL)
+            assert (process.wait(), process.stderr.read()) == (-signal.SIGINT, b"")
+
+
+@check
+def it_ends_in_about_five_seconds_if_nobody_reads_its_output():
+    with started("encode") as process:
+        narrow(process.stdout)
+        process.stdin.write(OVER_A_PIPEFUL)
+        process.stdout.read(1)
+        start = time.monotonic()
+        process.terminate()
+        assert process.wait(30) == -signal.SIGTERM and time.monotonic() - start < 8
+
+
+@check
+def no_message_is_lost_if_nobody_reads_its_complaints():
+    with started("encode") as process:
+        narrow(process.stderr)
+        process.stdin.write(HELD_BACK + b"junk\n" * 100)
+        first = process.stdout.readline()
+        process.terminate()
+        assert first + process.stdout.read() == output_of("encode", HELD_BACK)
+        assert process.wait() == -signal.SIGTERM
