@@ -4,7 +4,7 @@ part proofs/monitor
 import ./encoder { Encoder, Reading }
 import ./line { Point }
 import ./message { Heartbeat, Message }
-import ./schedule { Control, Schedule }
+import ./schedule { Control, Heard, Schedule, is_after }
 import ./units { Level, Second, Tolerance }
 
 // A reading that's more seconds than this after the last one taken may be misdated, so it waits.
@@ -51,23 +51,20 @@ pub type Monitor {
   pub readonly tolerances: Schedule<Tolerance>,
   pub readonly heartbeats: Schedule<Heartbeat>,
   pub readonly waiting: Point?,  // A reading that the next one will show to be good or misdated.
-  pub readonly heard_tolerances: ProofOnly<List<Heard<Tolerance>>>,
-  pub readonly heard_heartbeats: ProofOnly<List<Heard<Heartbeat>>>,
 }
   // Each reading was encoded with the tolerance and the heartbeat that were then in force. Each
   // of those depends only on the controls of its own kind.
   claim every time: Int {
     if @encoder.readings.get(time) is some(reading) {
-      reading.tolerance == in_force(@heard_tolerances, @tolerances.initial, time)
+      reading.tolerance == @tolerances.in_force(time)
         and reading.tolerance <= @tolerances.initial
-        and reading.heartbeat == in_force(@heard_heartbeats, @heartbeats.initial, time)
+        and reading.heartbeat == @heartbeats.in_force(time)
     }
   }
   // The schedules are right for the readings to come.
   claim every time: Int {
     if is_after(time, @encoder.latest()) {
-      is_current(control_in_force(@heard_tolerances, time), @tolerances.controls, time)
-        and is_current(control_in_force(@heard_heartbeats, time), @heartbeats.controls, time)
+      @tolerances.is_right_at(time) and @heartbeats.is_right_at(time)
     }
   }
   claim every control in @tolerances.controls { control.value <= @tolerances.initial }
@@ -77,41 +74,8 @@ pub type Monitor {
 // that it showed to be misdated.
 pub data Outcome { messages: List<Message> = [], misdated: Second? = none }
 
-// A control that was accepted, and the time of the last reading that had been taken when it came.
-pub data Heard<T> { control: Control<T>, latest: Second? }
-
-// `heard` has the controls of one kind, in the order that they came.
-pub spec fn in_force<T: Plain + Equal>(heard: [Heard<T>], initial: T, time: Int) -> T {
-  control_in_force(heard, time)?.value else initial
-}
-
-// Of the controls that had come and begun by the reading at `time`, the one that began last. If
-// two began together, it's the one that came later.
-pub spec fn control_in_force<T: Plain + Equal>(heard: [Heard<T>], time: Int) -> Control<T>? {
-  newest = try heard.last()
-  older = control_in_force(heard[..heard.size - 1], time)
-  if time < newest.control.time or not is_after(time, newest.latest) { return older }
-  if older is some(other) and other.time > newest.control.time { older } else { newest.control }
-}
-
-pub spec fn is_after(time: Int, latest: Second?) -> Bool {
-  latest is not some(earlier) or earlier < time
-}
-
 spec fn is_a_jump(time: Int, latest: Second?) -> Bool {
   latest is some(earlier) and time > earlier + 60
-}
-
-// Whether `current` is the latest of the controls to have begun by `time`.
-spec fn is_current<T: Plain + Equal>(
-  current: Control<T>?,
-  controls: [Control<T>],
-  time: Int,
-) -> Bool {
-  control = current else return every other in controls { time < other.time }
-  controls.has(control)
-    and control.time <= time
-    and every other in controls { not control.time < other.time <= time }
 }
 
 pub spec fn Monitor.settings(self) -> Settings {
@@ -125,8 +89,8 @@ pub spec fn Monitor.settings(self) -> Settings {
 pub fn Monitor.new(settings: Settings) -> Monitor {
   claim result.settings() == settings
   claim result.encoder.sent.is_empty()
-    and result.heard_tolerances.is_empty()
-    and result.heard_heartbeats.is_empty()
+    and result.tolerances.heard.is_empty()
+    and result.heartbeats.heard.is_empty()
     and result.waiting is none
 
   Monitor {
@@ -134,8 +98,6 @@ pub fn Monitor.new(settings: Settings) -> Monitor {
     tolerances: Schedule(settings.tolerance),
     heartbeats: Schedule(settings.heartbeat),
     waiting: none,
-    heard_tolerances: proof_only([]),
-    heard_heartbeats: proof_only([]),
   }
 }
 
@@ -163,24 +125,24 @@ pub fn Monitor.read_line(edit self, bytes: [u8], has_ending: Bool = true) -> Out
       and (fails or result.misdated is none)
   }
 
-  // A tolerance control is accepted just if it keeps the promised tolerance.
-  claim if parse_input(bytes, has_ending) returns :tolerance(control)
-      and control.value <= @tolerances.initial {
-    @heard_tolerances == old @heard_tolerances + [Heard { control, latest: @encoder.latest() }]
-      and succeeds == is_after(control.time, @encoder.latest())
+  // The two kinds of control differ in one way: a tolerance that's looser than promised is refused.
+  spec tolerance = if parse_input(bytes, has_ending) returns :tolerance(control)
+      and control.value <= (old @tolerances).initial {
+    some(control)
   } else {
-    @heard_tolerances == old @heard_tolerances
+    none
   }
 
-  // Any heartbeat control is accepted, and no other line changes the heartbeat.
-  claim if parse_input(bytes, has_ending) returns :heartbeat(control) {
-    @heard_heartbeats == old @heard_heartbeats + [Heard { control, latest: @encoder.latest() }]
-      and succeeds == is_after(control.time, @encoder.latest())
+  spec heartbeat = if parse_input(bytes, has_ending) returns :heartbeat(control) {
+    some(control)
   } else {
-    @heard_heartbeats == old @heard_heartbeats
+    none
   }
 
-  // It sends nothing, doesn't end a line, and leaves the tolerances alone.
+  claim has_heard(old @tolerances, tolerance, @tolerances, @encoder.latest(), succeeds)
+  claim has_heard(old @heartbeats, heartbeat, @heartbeats, @encoder.latest(), succeeds)
+
+  // A heartbeat control sends nothing, doesn't end a line, and leaves the tolerances alone.
   claim if parse_input(bytes, has_ending) returns :heartbeat(_) {
     identical(@encoder, old @encoder) and identical(@tolerances, old @tolerances)
   }
@@ -188,15 +150,25 @@ pub fn Monitor.read_line(edit self, bytes: [u8], has_ending: Bool = true) -> Out
   match parse_input(bytes, has_ending) {
     :heading => Outcome {}
     :reading(point) => @measure(point)
-    :tolerance(control) => {
-      @set_tolerance(control)
-      Outcome {}
-    }
-    :heartbeat(control) => {
-      @set_heartbeat(control)
-      Outcome {}
-    }
+    :tolerance(control) if control.value > @tolerances.initial =>
+      fail Problem.too_loose(@tolerances.initial)
+    :tolerance(control) => accept_control(edit @tolerances, control, @encoder.latest())
+    :heartbeat(control) => accept_control(edit @heartbeats, control, @encoder.latest())
   }
+}
+
+// Whether a schedule has heard just the control that was accepted, if any, and that was reported
+// just if it was late.
+spec fn has_heard<T: Plain + Equal>(
+  before: Schedule<T>,
+  accepted: Control<T>?,
+  after: Schedule<T>,
+  latest: Second?,
+  is_unreported: Bool,
+) -> Bool {
+  control = accepted else return after.heard == before.heard
+  after.heard == before.heard + [Heard { control, latest }]
+    and is_unreported == is_after(control.time, latest)
 }
 
 // Whether the waiting reading, if any, was taken or else skipped as `point` shows that it should
@@ -221,8 +193,8 @@ spec fn Monitor.with_taken(
   taken: Point?,
 ) -> SpecMap<Int, Reading> {
   point = taken else return readings
-  tolerance = in_force(@heard_tolerances, @tolerances.initial, point.time)
-  heartbeat = in_force(@heard_heartbeats, @heartbeats.initial, point.time)
+  tolerance = @tolerances.in_force(point.time)
+  heartbeat = @heartbeats.in_force(point.time)
   readings.with_entry(point.time, Reading { point, tolerance, heartbeat })
 }
 
@@ -232,7 +204,7 @@ pub fn Monitor.finish(edit self) -> List<Message> {
   claim @encoder.sent == old @encoder.sent + result and @encoder.has_sent_all()
   claim @encoder.readings == @with_taken(old @encoder.readings, old @waiting)
   claim @waiting is none
-  claim @heard_tolerances == old @heard_tolerances and @heard_heartbeats == old @heard_heartbeats
+  claim @tolerances.heard == old @tolerances.heard and @heartbeats.heard == old @heartbeats.heard
   claim every each in result {
     encoder.is_needed(each, @encoder.readings, @encoder.threshold)
   }
@@ -298,22 +270,15 @@ fn Monitor.reading_for(self, point: Point) -> Reading {
   }
 }
 
-fn Monitor.set_tolerance(edit self, control: Control<Tolerance>) {
-  if control.value > @tolerances.initial { fail Problem.too_loose(@tolerances.initial) }
-  @tolerances.add(control)
-  @heard_tolerances = proof_only(@heard_tolerances + [Heard { control, latest: @encoder.latest() }])
-  @report_if_late(control.time)
-}
-
-fn Monitor.set_heartbeat(edit self, control: Control<Heartbeat>) {
-  @heartbeats.add(control)
-  @heard_heartbeats = proof_only(@heard_heartbeats + [Heard { control, latest: @encoder.latest() }])
-  @report_if_late(control.time)
-}
-
 // A late control is reported, but it still counts for the readings to come.
-fn Monitor.report_if_late(self, time: Second) {
-  if @encoder.latest() is some(latest) and time <= latest { fail Problem.late_control(latest) }
+fn accept_control<T: Plain + Equal>(
+  edit setting: Schedule<T>,
+  control: Control<T>,
+  latest: Second?,
+) -> Outcome {
+  setting.add(control, latest)
+  if latest is some(taken) and control.time <= taken { fail Problem.late_control(taken) }
+  Outcome {}
 }
 
 type Input =

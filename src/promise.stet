@@ -82,7 +82,7 @@ pub proof fn levels_obey_the_controls(
       any station in stations {
         station.encoder.readings.get(time) is some(reading)
           and (estimate.level - reading.point.level).abs()
-            <= monitor.in_force(station.heard_tolerances, station.tolerances.initial, time)
+            <= station.tolerances.in_force(time)
             <= station.tolerances.initial
       }
     }
@@ -96,11 +96,10 @@ pub proof fn levels_obey_the_controls(
 // With no heartbeat control, that's the one that the monitor was started with.
 pub proof fn messages_give_the_heartbeat_in_force(station: Monitor) {
   claim every each in station.encoder.sent {
-    each.heartbeat
-      == monitor.in_force(station.heard_heartbeats, station.heartbeats.initial, each.point.time)
+    each.heartbeat == station.heartbeats.in_force(each.point.time)
   }
 
-  claim if station.heard_heartbeats.is_empty() {
+  claim if station.heartbeats.heard.is_empty() {
     every each in station.encoder.sent { each.heartbeat == station.heartbeats.initial }
   }
 }
