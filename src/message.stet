@@ -87,17 +87,25 @@ pub fn find_whole(bytes: [u8]) -> List<Message> {
   for comma in time_size..bytes.size {
     if bytes[comma] != ',' or bytes[comma - 1] != 'Z' { continue }
     text = up_to_checksum_end(bytes[comma - time_size..]) else continue
-    whole.push(parse(text, is_exact: true) else continue)
+    whole.push(parse_part(text) else continue)
   }
 
   whole
 }
 
+// Whether these are just the messages that have been read, from lines and from parts of lines.
 pub spec fn are_all_parsed(messages: [Message]) -> Bool {
-  (every parse(_) returned parsed { parsed is not some(each) or messages.has(each) })
-    and every each in messages {
-      any parse(_) returned parsed { parsed == each }
-    }
+  include_all_parsed(messages) and every each in messages { was_parsed(each) }
+}
+
+pub spec fn include_all_parsed(messages: [Message]) -> Bool {
+  (every parse_line(_) returned parsed { parsed is not some(each) or messages.has(each) })
+    and every parse_part(_) returned parsed { parsed is not some(each) or messages.has(each) }
+}
+
+pub spec fn was_parsed(message: Message) -> Bool {
+  (any parse_line(_) returned parsed { parsed == message })
+    or any parse_part(_) returned parsed { parsed == message }
 }
 
 spec fn is_written_in(bytes: [u8], message: Message) -> Bool {
@@ -111,24 +119,32 @@ fn up_to_checksum_end(bytes: [u8]) -> [u8]? {
   bytes.slice(0, checksum_at + checksum_size)
 }
 
-// Returns none for a line that's damaged, or that isn't a message. With `is_exact`, it also has to
-// be spelled as an encoder would.
-pub fn parse(bytes: [u8], is_exact: Bool = false) -> Message? {
-  claim if is_exact and result is some(message) { message.to_line().bytes == bytes }
+// Reads a line that's just one message. The line's ends show where that starts and stops, so its
+// fields may have any spelling, such as `60` for `60.0`.
+pub fn parse_line(bytes: [u8]) -> Message? { parse(bytes) }
 
+// Part of a line is only a guess at where a message stands, among bytes that are known to be
+// damaged. So it only counts if it's just what an encoder would write.
+fn parse_part(bytes: [u8]) -> Message? {
+  claim if result is some(message) { message.to_line().bytes == bytes }
+
+  message = try parse(bytes)
+  if message.to_line().bytes == bytes { message } else { none }
+}
+
+// Returns none for bytes that are damaged, or that aren't a message.
+fn parse(bytes: [u8]) -> Message? {
   (body, some(sum)) = (try bytes.utf8()).cut_last(',') else return none
   if sum != checksum(body) { return none }
   [time, level, reason, link, tolerance, heartbeat] = body.split(',').list() else return none
   point = Point { time: try units.parse_time(time), level: try units.parse_level(level) }
-  message = Message {
+  Message {
     point,
     reason: try Reason.from_name(reason),
     link: try parse_link(link, point.time),
     tolerance: try units.parse_tolerance(tolerance),
     heartbeat: try Heartbeat.of(try heartbeat.parse_digits(10)),
   }
-
-  if is_exact and message.to_line().bytes != bytes { none } else { message }
 }
 
 fn parse_link(text: Str, time: Second) -> Link? {

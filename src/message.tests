@@ -10,20 +10,20 @@ const sample = Message {
 expect sample.to_line() == "1970-01-01T00:01:00Z,55.3,turn,line:9:54.0,1.0,300,c591d573"
 
 test "an older encoder's message is still read" {
-  expect parse("1970-01-01T00:01:00Z,55.3,turn,line:9,1.0,300,7ecbb174")
+  expect parse_line("1970-01-01T00:01:00Z,55.3,turn,line:9,1.0,300,7ecbb174")
     == Message { ..sample, link: :line(51, none) }
 }
 
-test "a message reads back" (message: Message) { expect parse(message.to_line()) == message }
+test "a message reads back" (message: Message) { expect parse_line(message.to_line()) == message }
 
 test "a message that's cut short, or has any one byte changed, is refused" {
   whole = sample.to_line().into_bytes()
   for at, original in whole {
-    expect parse(whole[..at]) is none
+    expect parse_line(whole[..at]) is none
     for byte in 0..=255 {
       var damaged = copy whole
       damaged[at] = u8(byte)
-      expect (parse(damaged) is none) == (byte != original)
+      expect (parse_line(damaged) is none) == (byte != original)
       expect find_whole(concat(["x", damaged, "0"])).is_empty() == (byte != original)
     }
   }
@@ -44,7 +44,7 @@ test "a right checksum doesn't excuse a wrong field" {
     "1970-01-01T00:01:00Z,55.3,turn,line:9,1.0,0",
     "1970-01-01T00:01:00Z,55.3,turn,line:9,1.0",
   )
-  expect parse("{body},{checksum(body)}") is none
+  expect parse_line("{body},{checksum(body)}") is none
 }
 
 test "a message is found whatever stands beside it" (
@@ -78,6 +78,6 @@ test "a message that no encoder would write so is only read on a line of its own
     "1970-01-01T00:01:00Z,55.3,turn,line:09:54,1,300",
     "1970-01-01T01:01:00+01:00,55.3,turn,line:9:54.0,1.0,300",
   )
-  expect parse("{body},{checksum(body)}") == sample
+  expect parse_line("{body},{checksum(body)}") == sample
   expect find_whole("x{body},{checksum(body)}") == []
 }

@@ -71,12 +71,10 @@ fn read_messages(file: cli.File?) -> (List<Message>, Status) {
 // Adds the messages in one line of a log, and returns what's wrong with the line, if anything.
 fn add_messages(line: [u8], edit messages: List<Message>) -> Text? {
   claim every each in old messages { messages.has(each) }
-  claim every message.parse(_) returned parsed { parsed is not some(each) or messages.has(each) }
-  claim every each in messages {
-    (old messages).has(each) or any message.parse(_) returned parsed { parsed == each }
-  }
+  claim message.include_all_parsed(messages)
+  claim every each in messages { (old messages).has(each) or message.was_parsed(each) }
 
-  if message.parse(line) is some(only) {
+  if message.parse_line(line) is some(only) {
     messages.push(only)
     return none
   }

@@ -19,7 +19,7 @@ fn misdated(line_number: Int, time: Str) -> Text {
 fn without_misdated(run: Str, times: [Int]) -> Text {
   var kept = ""
   for text in run.lines() {
-    sent = message.parse(text) else panic("an encoder wrote it")
+    sent = message.parse_line(text) else panic("an encoder wrote it")
     is_gap_after = sent.link is :gap(previous) and times.has(previous)
     if not times.has(sent.point.time) and not is_gap_after { kept += "{text}\n" }
   }
