@@ -49,15 +49,9 @@ test "a row has just its own seconds and events, and goes by its own limit" {
 
 // A street's readings, which begin `lead` seconds before an hour ends. Some messages are lost, and
 // the report leaves out `trim` seconds at each end.
-data Street {
-  noise: FewChanges,
-  heartbeat: SmallHeartbeat,
-  lead: Lead,
-  trim: Trim,
-  is_lost: [Bool; 7],
-}
+data Street { noise: Noise, heartbeat: SmallHeartbeat, lead: Lead, trim: Trim, is_lost: [Bool; 7] }
 
-type FewChanges = List<streets.Event> where it.size <= 12
+type Noise = List<streets.Happening> where it.size <= 12
 type Lead = Int where 0 <= it <= 30
 type Trim = Int where -2 <= it <= 2
 

@@ -6,7 +6,7 @@ import ./units { Second }
 
 const seconds_per_hour = 3600
 
-// The ticket and the tables call this a period, but a Period is any range of seconds.
+// The options and the tables call this a period, but a Period is any range of seconds.
 pub type DayPart = day | night
 
 pub type Division = period | hour

@@ -66,13 +66,13 @@ test "a stretch stops at the first or last second that can be written" {
 }
 
 // A made-up zone, whose clocks change by quarters of an hour at any minute of two days.
-data Change { minute: Minute, quarters: Quarters }
+data ClockChange { minute: Minute, quarters: Quarters }
 type Minute = Int where 0 <= it <= 2880
 type Quarters = Int where -56 <= it <= 56
-type FewChanges = List<Change> where it.size <= 4
+type FewClockChanges = List<ClockChange> where it.size <= 4
 data Hours { day: StartHour, night: StartHour } where day < night
 
-// What the ticket says that a row's seconds have in common, from what the clocks show.
+// What a row's seconds have in common, from what the clocks show.
 fn shown(calendar: Calendar, second: Int) -> Text {
   moment = Moment.from_seconds(second)
   hour = calendar.zone.to_local(moment).time.hour
@@ -81,7 +81,7 @@ fn shown(calendar: Calendar, second: Int) -> Text {
 }
 
 test "a stretch is as long as a slow model makes it, however the clocks change" (
-  changes: FewChanges,
+  changes: FewClockChanges,
   hours: Hours,
   by: Division,
   minute: Minute,

@@ -272,7 +272,7 @@ fn unspoken_span(rest: Period, messages: [Message], speakers: Sweep) -> Span {
   claim is_right(result, messages, rest.last)
 
   next = speakers.next()
-    else return Span { period: rest, known: :unobserved(after(messages, rest.last)) }
+    else return Span { period: rest, known: :unobserved(pending_or_silent(messages, rest.last)) }
   mentioned = next.link.previous() else next.point.time
   if speakers.latest is none and rest.first < mentioned {
     return Span { period: rest.up_to(mentioned - 1), known: :unobserved(:unheard) }
@@ -298,7 +298,7 @@ fn leading_to(later: Message, neighbor: Point?, dated: Points) -> Knowledge {
 }
 
 // Steady noise sends nothing for a while, too, so it's only silence once a heartbeat is missed.
-fn after(messages: [Message], until: Second) -> Cause {
+fn pending_or_silent(messages: [Message], until: Second) -> Cause {
   claim result
     == if messages.is_empty() or is_overdue(messages, until) { Cause.silent } else { Cause.pending }
 

@@ -1,6 +1,6 @@
 import ./encoder { Encoder, Reading }
 import ./message { Link }
-import ./streets { Event, SmallHeartbeat, encode_all, readings_of }
+import ./streets { Happening, SmallHeartbeat, encode_all, readings_of }
 
 fn point(time: Second) -> Point { Point { time, level: 500 } }
 
@@ -115,10 +115,10 @@ fn is_true_to(reading: Reading, estimate: Estimate) -> Bool {
 }
 
 test "with no losses, just the measured seconds come back, each within its tolerance" (
-  events: List<Event>,
+  happenings: List<Happening>,
   heartbeat: SmallHeartbeat,
 ) {
-  readings = readings_of(events, heartbeat)
+  readings = readings_of(happenings, heartbeat)
   messages = encode_all(readings)
   found = estimates(messages)
   expect found.keys() == readings.map(reading => Int(reading.point.time))
@@ -128,11 +128,11 @@ test "with no losses, just the measured seconds come back, each within its toler
 type Fate = arrives | arrives_first | arrives_twice | is_lost
 
 test "a lost message takes away its two lines, and nothing else changes" (
-  events: List<Event>,
+  happenings: List<Happening>,
   heartbeat: SmallHeartbeat,
   fates: [Fate; 11],
 ) {
-  messages = encode_all(readings_of(events, heartbeat))
+  messages = encode_all(readings_of(happenings, heartbeat))
   var expected = estimates(messages)
   for at in 0..messages.size {
     if fates[at % fates.size] == :is_lost {
@@ -146,9 +146,9 @@ test "a lost message takes away its two lines, and nothing else changes" (
 }
 
 // A run of the encoder starts `pause` seconds after the last reading of the run before it.
-data Run { pause: Pause, events: FewEvents, heartbeat: SmallHeartbeat, is_cut_off: Bool }
+data Run { pause: Pause, happenings: FewHappenings, heartbeat: SmallHeartbeat, is_cut_off: Bool }
 type Pause = Int where -3 <= it <= 5
-type FewEvents = List<Event> where it.size <= 6
+type FewHappenings = List<Happening> where it.size <= 6
 type FewRuns = List<Run> where it.size <= 4
 
 data History { readings: List<Reading> = [], sent: List<Message> = [] }
@@ -158,7 +158,7 @@ fn history_of(runs: [Run]) -> History {
   for run in runs {
     start = (history.readings.last()?.point.time else 0) + run.pause
     var station = Encoder(streets.threshold)
-    for reading in readings_of(run.events, run.heartbeat, start) {
+    for reading in readings_of(run.happenings, run.heartbeat, start) {
       history.sent.append(station.add(reading))
       history.readings.push(reading)
     }
@@ -247,19 +247,19 @@ test "silence is judged by the heartbeat of the latest run" {
 }
 
 test "a monitor that's measuring is never silent, however its heartbeat changes" (
-  events: List<Event>,
+  happenings: List<Happening>,
   heartbeat: SmallHeartbeat,
 ) {
   var station = Encoder(streets.threshold), sent = List<Message>()
-  for reading in readings_of(events, heartbeat) {
+  for reading in readings_of(happenings, heartbeat) {
     sent.append(station.add(reading))
     now = Period { first: reading.point.time, last: reading.point.time }
     expect decode(sent, now)[0].known != :unobserved(:silent)
   }
 }
 
-test "a shorter period shows the same levels" (events: List<Event>, from: u8, length: u8) {
-  messages = encode_all(readings_of(events, 30))
+test "a shorter period shows the same levels" (happenings: List<Happening>, from: u8, length: u8) {
+  messages = encode_all(readings_of(happenings, 30))
   whole = Period { first: from, last: Int(from) + length }
   var expected = estimates(messages)
   expected.retain((time, _) => whole.first <= time <= whole.last)

@@ -1,4 +1,4 @@
-import ./streets { Event, SmallHeartbeat, encode_all, readings_of }
+import ./streets { Happening, SmallHeartbeat, encode_all, readings_of }
 
 fn reading_at(time: Second, level: Level, heartbeat: Heartbeat = 5) -> Reading {
   Reading { point: Point { time, level }, tolerance: 10, heartbeat }
@@ -110,8 +110,11 @@ fn readings_to_send(readings: [Reading]) -> List<Reading> {
   chosen
 }
 
-test "it sends just what a slow model would" (events: List<Event>, heartbeat: SmallHeartbeat) {
-  readings = readings_of(events, heartbeat)
+test "it sends just what a slow model would" (
+  happenings: List<Happening>,
+  heartbeat: SmallHeartbeat,
+) {
+  readings = readings_of(happenings, heartbeat)
   messages = encode_all(readings)
   expect messages.map(sent => (sent.point, sent.heartbeat))
     == readings_to_send(readings).map(reading => (reading.point, reading.heartbeat))

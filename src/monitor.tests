@@ -1,4 +1,4 @@
-import time as calendar
+import time { Offset, Timestamp }
 import ./streets { Controls, SmallLevel, SmallTolerance, encode_all, reading_under }
 
 // Each line is dated from the last reading taken or from the waiting one, so that late controls and
@@ -118,13 +118,10 @@ test "a line that isn't UTF-8 doesn't stop the monitor" {
 
 type Year = Int where 1 <= it <= 9998
 
-test "a reading is only ever sent for the second that it names" (
-  year: Year,
-  offset: calendar.Offset,
-) {
+test "a reading is only ever sent for the second that it names" (year: Year, offset: Offset) {
   // Leap seconds come at the end of the first two of these minutes.
   utc = "{year.zero_pad(4)}-{each("06-30T23:59", "12-31T23:59", "02-28T12:00")}:00Z"
-  local = calendar.Timestamp.parse(utc).format_with_offset(offset)
+  local = Timestamp.parse(utc).format_with_offset(offset)
   for second in 0..=60 {
     written = "{local[..17]}{second.zero_pad(2)}{local[19..]}"
     var station = Monitor(usual)
@@ -134,6 +131,6 @@ test "a reading is only ever sent for the second that it names" (
     }
 
     moment = Moment.from_seconds(outcome.messages[0].point.time)
-    expect calendar.Timestamp.of(moment).format_with_offset(offset) == written
+    expect Timestamp.of(moment).format_with_offset(offset) == written
   }
 }

@@ -139,7 +139,7 @@ fn SeriesRow.to_line(self) -> Text {
 
 fn UnobservedRow.to_line(self) -> Text {
   Period { first, last } = @period
-  "{time_text(first)},{time_text(last)},{last - first + 1},{@cause.name()}"
+  "{time_text(first)},{time_text(last)},{@period.seconds()},{@cause.name()}"
 }
 
 const levels_heading = "first,last,period,seconds,observed,leq,low,high,least,events,verdict"

@@ -13,21 +13,25 @@ pub type SmallTolerance = Int where 0 <= it <= 6
 pub type SmallHeartbeat = Int where 1 <= it <= 30
 pub type Seconds = Int where 1 <= it <= 12
 
-pub type Event =
+pub type Happening =
   | level(SmallLevel)
   | drift(from: SmallLevel, to: SmallLevel, seconds: Seconds)
   | skip(Seconds)
   | tolerance(SmallTolerance)
   | heartbeat(SmallHeartbeat)
 
-pub fn readings_of(events: [Event], first_heartbeat: Heartbeat, start: Int = 0) -> List<Reading> {
+pub fn readings_of(
+  happenings: [Happening],
+  first_heartbeat: Heartbeat,
+  start: Int = 0,
+) -> List<Reading> {
   var readings = List<Reading>()
   var time = start
   var tolerance: Tolerance = 2
   var heartbeat = first_heartbeat
-  for event in events {
+  for happening in happenings {
     var levels = List<Level>()
-    match event {
+    match happening {
       :level(level) => levels.push(level)
       :drift(from, to, seconds) => for at in 0..=seconds {
         levels.push(from + (to - from) * at / seconds)
