@@ -94,7 +94,8 @@ fn encode_lines(file: cli.File?, edit station: Monitor, edit out: Output) -> Sta
 }
 
 // Returns what's wrong with the line, or with the waiting reading that it shows to be misdated.
-fn encode_line(line: Line, edit station: Monitor, edit out: Output) -> Problem? {
+// It's inline because a call for each line would slow the encoder by up to 4%.
+inline fn encode_line(line: Line, edit station: Monitor, edit out: Output) -> Problem? {
   content = try line.content()
   outcome = station.read_line(content, line.has_ending) catch problem { return problem }
   transmit(outcome.messages, edit out)
